@@ -1,0 +1,1 @@
+"""The agency's older roster code."""

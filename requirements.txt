@@ -1,0 +1,2 @@
+# The old writer and reader need only the standard library.
+# files: legacy
