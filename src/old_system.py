@@ -1,7 +1,21 @@
 """Answers the port in old_system.stet by calling the code in legacy/."""
 
-from legacy import roster_reader
+from legacy import roster_reader, roster_writer
 from stet import ReadDuty, Shift, Unreadable
+
+
+def write_roster(first_monday, weeks, duties):
+    return roster_writer.write_roster(first_monday, weeks, [_legacy_duty(duty) for duty in duties])
+
+
+def _legacy_duty(duty):
+    return roster_writer.Duty(
+        duty.assistant,
+        duty.client,
+        duty.utc_offset_minutes,
+        [roster_writer.Hours(*hours) for hours in duty.hours],
+        set(duty.holidays),
+    )
 
 
 def read_roster(text):

@@ -57,3 +57,44 @@ test "the reader refuses a damaged roster" {
 
   expect OldSystem.read_roster(text) fails Unreadable { reason }
 }
+
+const first_monday = time.Date { year: 2027, month: 3, day: 1 }
+
+fn write_maria(offset_hours: Int, hours: FixedHours, holidays: [time.Date] = []) -> Text {
+  duty = FixedDuty {
+    assistant: "Maria",
+    client: "Acme",
+    utc_offset_minutes: offset_hours * 60,
+    hours: [hours],
+    holidays,
+  }
+
+  OldSystem.write_roster(first_monday, 3, [duty])
+}
+
+test "the writer wraps a shift around the base week's end" {
+  // Sunday 10:00 to 12:00 at UTC-5 is Sunday 23:00 to Monday 01:00 in Manila.
+  hours = FixedHours { weekday: 7, start_minute: 600, end_minute: 720 }
+  expect write_maria(-5, hours) == three_weeks_of_maria("BASE\t{bitmap("f", "f")}\n")
+}
+
+test "a holiday replaces both weeks that its shift was in" {
+  hours = FixedHours { weekday: 7, start_minute: 600, end_minute: 720 }
+  expect write_maria(-5, hours, [first_monday.with_day(7)]) == three_weeks_of_maria(
+    "BASE\t{bitmap("f", "f")}\n2027-03-01\t{bitmap("f")}\n" + "2027-03-08\t{bitmap("", "f")}\n"
+  )
+}
+
+test "a client who is ahead of Manila starts the week on Manila's Sunday" {
+  hours = FixedHours { weekday: 1, start_minute: 120, end_minute: 180 }
+  expect write_maria(11, hours) == three_weeks_of_maria("BASE\t{bitmap("", "f")}\n")
+}
+
+test "an overnight shift reads back, and stays put when New York's clocks change" {
+  hours = FixedHours { weekday: 2, start_minute: 22 * 60, end_minute: 6 * 60 }
+  expect OldSystem.read_roster(write_maria(-5, hours))[0].shifts == [
+    shift("2027-03-03T11:00", "2027-03-03T19:00"),
+    shift("2027-03-10T11:00", "2027-03-10T19:00"),
+    shift("2027-03-17T11:00", "2027-03-17T19:00"),
+  ]
+}
