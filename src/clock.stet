@@ -1,0 +1,79 @@
+// A client's wall clock, as its table of clock changes describes it.
+import ./quarters { Instant, LocalTime, Offset, per_day }
+
+pub data Change { at: Instant, offset: Offset }
+
+// An offset is under a day, so with changes this far apart no local time occurs more than twice.
+const min_change_gap = 2 * per_day
+
+pub type ClockTable { pub readonly first_offset: Offset, pub readonly changes: List<Change> = [] }
+  claim every later in 0..@changes.size {
+    every earlier in 0..later { @changes[earlier].at + min_change_gap <= @changes[later].at }
+  }
+
+pub data ChangeTooSoon {}
+
+pub fn ClockTable.new(first_offset: Offset) -> ClockTable { ClockTable { first_offset } }
+
+pub fn ClockTable.add(edit self, change: Change) {
+  claim fails == ((old @changes).last() is some(last) and change.at < last.at + min_change_gap)
+  claim if succeeds {
+    @changes == old @changes + [change] and @first_offset == old @first_offset
+  }
+
+  if @changes.last() is some(last) and change.at < last.at + min_change_gap {
+    fail ChangeTooSoon {}
+  }
+
+  @changes.push(change)
+}
+
+// The clock is set by the latest change that has happened.
+pub spec fn ClockTable.reading_at(self, instant: Int) -> Int {
+  latest =
+    @changes.find_last_where(change => change.at <= instant) else return instant + @first_offset
+  instant + @changes[latest].offset
+}
+
+pub type Occurrence =
+  | once(Instant)
+  | repeated(first: Instant, second: Instant)
+  // `earlier` is when the time would have come by the new offset, and `later` by the old one.
+  | skipped(earlier: Instant, later: Instant)
+
+pub spec fn Occurrence.includes(self, instant: Int) -> Bool {
+  match self {
+    :once(only) => instant == only
+    :repeated(first, second) => instant == first or instant == second
+    :skipped(_, _) => false
+  }
+}
+
+// Finds when the clock reads `local`.
+pub fn ClockTable.find(self, local: LocalTime) -> Occurrence {
+  claim every instant: Int { result.includes(instant) == (@reading_at(instant) == local) }
+  claim match result {
+    :once(only) => local - per_day < only < local + per_day
+    :repeated(first, second) => local - per_day < first < second < local + per_day
+    :skipped(earlier, later) => local - per_day < earlier < later < local + per_day
+  }
+
+  // A skipped time falls in a jump of the clock, and its two stand-ins are on either side of that.
+  claim if result is :skipped(earlier, later) {
+    @reading_at(earlier) == local - (later - earlier)
+      and @reading_at(later) == local + (later - earlier)
+  }
+
+  // The answer is within a day of `local`, and at most one change is that near.
+  past = @changes.partition_point(change => change.at <= local - per_day)
+  by_old_offset = local - if past == 0 { @first_offset } else { @changes[past - 1].offset }
+  next = @changes.get(past) else return :once(by_old_offset)
+  by_new_offset = local - next.offset
+
+  match (by_old_offset < next.at, by_new_offset >= next.at) {
+    (true, false) => :once(by_old_offset)
+    (false, true) => :once(by_new_offset)
+    (true, true) => :repeated(first: by_old_offset, second: by_new_offset)
+    (false, false) => :skipped(earlier: by_new_offset, later: by_old_offset)
+  }
+}
