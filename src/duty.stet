@@ -1,0 +1,72 @@
+// What one client has booked of one assistant, by the client's own clock.
+import ./clock { ClockTable }
+import ./quarters { LocalTime, Offset, per_day, per_week }
+
+pub type Weekday = Int where 1 <= it <= 7  // Monday is 1.
+pub type QuarterOfDay = Int where 0 <= it < per_day
+pub type ShiftLength = Int where 1 <= it <= per_day
+
+// A shift that repeats each week. It may run past midnight.
+pub data WeeklyShift { weekday: Weekday, start: QuarterOfDay, length: ShiftLength }
+
+// What a clock change can do to a local time.
+pub type Anomaly = skipped | repeated
+
+// What a person may decide about such a time.
+pub table Choice | settles: Anomaly {
+  drop           | :skipped
+  earlier        | :skipped
+  later          | :skipped
+  first          | :repeated
+  second         | :repeated
+  both           | :repeated
+}
+
+// Holidays and decisions are kept by the day number of the client's date.
+pub data Duty {
+  assistant: Text,
+  client: Text,
+  clock: ClockTable,
+  old_offset: Offset,
+  shifts: List<WeeklyShift> = [],
+  holidays: Set<Int> = Set(),
+  decisions: Map<Int, Choice> = Map(),
+}
+
+// Day 0 was a Thursday.
+const weekday_of_day_zero = 4
+
+spec fn WeeklyShift.starts_on(self, day: Int) -> Bool {
+  (day + weekday_of_day_zero - 1).floor_mod(7) + 1 == @weekday
+}
+
+spec fn WeeklyShift.covers(self, start_day: Int, local: Int) -> Bool {
+  start = start_day * per_day + @start
+  @starts_on(start_day) and start <= local < start + @length
+}
+
+// If this shift is under way at `local`, returns the day on which it started.
+fn WeeklyShift.start_day(self, local: LocalTime) -> Int? {
+  claim if result is some(day) { @covers(day, local) }
+  claim every day: Int {
+    if @covers(day, local) { result == day }
+  }
+
+  start_in_week_zero = (@weekday - weekday_of_day_zero) * per_day + @start
+  elapsed = (local - start_in_week_zero).floor_mod(per_week)
+  if elapsed < @length { (local - elapsed).floor_div(per_day) } else { none }
+}
+
+pub fn Duty.is_booked(self, local: LocalTime) -> Bool {
+  // A time is booked if it's in a shift that doesn't start on a holiday.
+  claim result == any shift in @shifts {
+    any day: Int { shift.covers(day, local) and not @holidays.has(day) }
+  }
+
+  @shifts.any(shift => shift.start_day(local) is some(day) and not @holidays.has(day))
+}
+
+pub fn Duty.decision(self, local: LocalTime, anomaly: Anomaly) -> Choice? {
+  choice = try @decisions.get(quarters.day_of(local))
+  if choice.settles == anomaly { choice } else { none }
+}
