@@ -1,0 +1,45 @@
+// The Manila weeks that a roster covers. Its quarter hours are slots, which count from 0.
+import time
+import ./quarters { Instant, LocalTime, per_day, per_week }
+
+// Python's dates run from year 1 to 9999, and the old writer looks into the weeks on either side.
+const earliest_day = time.Date { year: 2, month: 1, day: 1 }.day_number()
+const latest_day = time.Date { year: 9998, month: 12, day: 31 }.day_number()
+
+pub type Period { first_day: time.DayNumber, pub readonly weeks: Int }
+  claim @weeks >= 1 and earliest_day <= @first_day and @first_day + 7 * @weeks - 1 <= latest_day
+
+pub table BadPeriod | message: Str {
+  not_monday        | "first_week must be a Monday"
+  no_weeks          | "weeks must be at least 1"
+  off_calendar      | "the weeks must be within the years 2 to 9998"
+}
+
+pub fn Period.new(first_monday: time.Date, weeks: Int) -> Period {
+  if first_monday.weekday() != 1 { fail BadPeriod.not_monday }
+  if weeks < 1 { fail BadPeriod.no_weeks }
+
+  first_day = first_monday.day_number()
+  if first_day < earliest_day or weeks > (latest_day + 1 - first_day) / 7 {
+    fail BadPeriod.off_calendar
+  }
+
+  Period { first_day, weeks }
+}
+
+pub fn Period.monday(self, week: Int) -> time.Date {
+  require 0 <= week < @weeks
+
+  time.Date.from_day_number(@first_day + 7 * week)
+}
+
+pub fn Period.slots(self) -> Size { @weeks * per_week }
+
+// Returns what Manila's clock reads at slot 0.
+pub fn Period.manila_start(self) -> LocalTime { @first_day * per_day }
+
+pub fn Period.start(self) -> Instant { @manila_start() - quarters.manila }
+
+pub fn Period.end(self) -> Instant { @start() + @slots() }
+
+pub fn Period.has(self, instant: Instant) -> Bool { @start() <= instant < @end() }
