@@ -35,6 +35,10 @@ pub spec fn ClockTable.reading_at(self, instant: Int) -> Int {
   instant + @changes[latest].offset
 }
 
+pub spec fn ClockTable.jumps_over(self, instant: Int, local: Int) -> Bool {
+  @reading_at(instant - 1) < local < @reading_at(instant)
+}
+
 pub type Occurrence =
   | once(Instant)
   | repeated(first: Instant, second: Instant)
@@ -58,10 +62,20 @@ pub fn ClockTable.find(self, local: LocalTime) -> Occurrence {
     :skipped(earlier, later) => local - per_day < earlier < later < local + per_day
   }
 
+  claim if result is :repeated(first, second) {
+    @reading_at(first) == local and @reading_at(second) == local
+  }
+
   // A skipped time falls in a jump of the clock, and its two stand-ins are on either side of that.
   claim if result is :skipped(earlier, later) {
     @reading_at(earlier) == local - (later - earlier)
       and @reading_at(later) == local + (later - earlier)
+  }
+
+  claim every instant: Int {
+    if @jumps_over(instant, local) {
+      result is :skipped(earlier, later) and earlier < instant <= later
+    }
   }
 
   // The answer is within a day of `local`, and at most one change is that near.

@@ -1,5 +1,4 @@
 // Puts a duty's booked local times into Manila's slots.
-import ./clock { Occurrence }
 import ./duty { Duty }
 import ./period { Period }
 import ./quarters { Instant, LocalTime, per_day }
@@ -36,10 +35,7 @@ fn work_instants(duty: Duty, local: LocalTime) -> List<Instant> {
     first_reads(duty, instant, local) or is_decided_near(duty, instant, local)
   }
 
-  occurrence = duty.clock.find(local)
-  prove if occurrence is :repeated(first, _) { duty.clock.reading_at(first) == local }
-
-  match occurrence {
+  match duty.clock.find(local) {
     :once(only) => [only]
     :repeated(first, second) => match duty.decision(local, :repeated) {
       some(:both) => [first, second]

@@ -1,0 +1,37 @@
+// Duties and weeks that several modules' tests use.
+import time
+import ./clock { Change, ClockTable }
+import ./duty { Choice, Duty, WeeklyShift }
+import ./period { Period }
+import ./quarters
+
+pub fn date(month: Int, day: Int) -> time.Date {
+  time.Date.of(2027, month, day) else panic("a date")
+}
+
+fn new_york() -> ClockTable {
+  var clock = ClockTable.new(-5 * 4)
+  clock.add(Change { at: quarters.midnight(date(3, 14)) + 7 * 4, offset: -4 * 4 })
+  clock.add(Change { at: quarters.midnight(date(11, 7)) + 6 * 4, offset: -5 * 4 })
+  clock
+}
+
+// A duty on New York's Sundays, with the same decision for both of 2027's changes.
+pub fn sundays(start_hour: Int, hours: Int, choice: Choice? = none) -> Duty {
+  var duty = Duty {
+    assistant: "Maria",
+    client: "Acme",
+    clock: new_york(),
+    old_offset: -5 * 4,
+    shifts: [WeeklyShift { weekday: 7, start: start_hour * 4, length: hours * 4 }],
+  }
+
+  if choice is some(chosen) {
+    for day in [date(3, 14), date(11, 7)] { duty.decisions[day.day_number()] = chosen }
+  }
+
+  duty
+}
+
+pub const spring_week = Period.new(date(3, 8), 1)
+pub const autumn_week = Period.new(date(11, 1), 1)
