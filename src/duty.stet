@@ -1,9 +1,8 @@
 // What one client has booked of one assistant, by the client's own clock.
 import ./clock { ClockTable }
-import ./quarters { LocalTime, Offset, per_day, per_week }
+import ./quarters { LocalTime, Offset, QuarterOfDay, per_day, per_week }
 
 pub type Weekday = Int where 1 <= it <= 7  // Monday is 1.
-pub type QuarterOfDay = Int where 0 <= it < per_day
 pub type ShiftLength = Int where 1 <= it <= per_day
 
 // A shift that repeats each week. It may run past midnight.

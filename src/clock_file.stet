@@ -1,0 +1,54 @@
+// Reads the JSON file of clock change tables, which has one for each zone.
+import json { Json }
+import time
+import ./clock { Change, ClockTable }
+import ./quarters { Offset }
+
+// A mistake in an input file. The message says where it is.
+pub data BadInput { message: Text }
+
+// An offset that's written like -05:00 or +05:45.
+pub data UtcOffset { quarters: Offset }
+
+pub UtcOffset is Shown {
+  fn text(self) -> Text {
+    "{if @quarters < 0 { "-" } else { "+" }}{quarters.hours_text(@quarters.abs())}"
+  }
+}
+
+pub UtcOffset is FromText {
+  misfit = "must be an offset in whole quarter hours, such as -05:00 or +05:45"
+
+  fn read(text: Str) -> UtcOffset? {
+    sign = if text.starts_with("+") { 1 } else if text.starts_with("-") { -1 } else { return none }
+    size = try quarters.of_day(try time.TimeOfDay.parse(text.bytes[1..]))
+    UtcOffset { quarters: sign * size }
+  }
+}
+
+data ZoneInput is Json { offset: UtcOffset, changes: List<ChangeInput> = [] }
+data ChangeInput is Json { at: Moment, offset: UtcOffset }
+
+pub fn read_clocks(source: [u8]) -> Map<Text, ClockTable> {
+  zones = json.decode_strict<Map<Text, ZoneInput>>(source) catch e {
+    fail BadInput { message: "{e}" }
+  }
+
+  var clocks = Map<Text, ClockTable>()
+  for name, zone in zones { clocks[name] = table_of(name, zone) }
+  clocks
+}
+
+fn table_of(name: Str, zone: ZoneInput) -> ClockTable {
+  var clock = ClockTable.new(zone.offset.quarters)
+  for index, change in zone.changes {
+    place = "{name}.changes[{index}]"
+    at = quarters.instant_of(change.at)
+      else fail BadInput { message: "{place}: must be on a quarter hour" }
+    clock.add(Change { at, offset: change.offset.quarters }) catch _ {
+      fail BadInput { message: "{place}: must be at least two days after the change before it" }
+    }
+  }
+
+  clock
+}
