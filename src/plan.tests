@@ -1,0 +1,77 @@
+import ./examples { date }
+
+const sample = """
+  \{
+    "first_week": "2027-03-01",
+    "weeks": 2,
+    "assistants": ["Maria", "José"],
+    "clients": [
+      \{"name": "Acme", "zone": "East", "holidays": ["2027-03-05"]},
+      \{"name": "Brill", "zone": "East", "old_offset": "-04:00"}
+    ],
+    "bookings": [
+      \{"assistant": "Maria", "client": "Acme", "days": ["mon", "sun"], "from": "22:00", "to": "06:15"},
+      \{"assistant": "José", "client": "Brill", "days": ["tue"], "from": "09:00", "to": "09:00"},
+      \{"assistant": "Maria", "client": "Acme", "days": ["wed"], "from": "23:45", "to": "00:00"}
+    ],
+    "decisions": [
+      \{"assistant": "Maria", "client": "Acme", "date": "2027-03-14", "choice": "drop"},
+      \{"assistant": "Maria", "client": "Acme", "date": "2027-11-07", "choice": "both"}
+    ]
+  }
+  """
+
+fn read(text: Str) -> Plan {
+  read_plan(text, Map.of_pairs([("East", ClockTable.new(-20))]))
+}
+
+test "bookings are gathered into a duty for each assistant and client" {
+  maria = Duty {
+    assistant: "Maria",
+    client: "Acme",
+    clock: ClockTable.new(-20),
+    old_offset: -20,
+    shifts: [
+      WeeklyShift { weekday: 1, start: 88, length: 33 },
+      WeeklyShift { weekday: 7, start: 88, length: 33 },
+      WeeklyShift { weekday: 3, start: 95, length: 1 },
+    ],
+    holidays: Set.of([Int(date(3, 5).day_number())]),
+    decisions: Map.of_pairs([(date(3, 14).day_number(), :drop), (date(11, 7).day_number(), :both)]),
+  }
+
+  jose = Duty {
+    assistant: "José",
+    client: "Brill",
+    clock: ClockTable.new(-20),
+    old_offset: -16,
+    shifts: [WeeklyShift { weekday: 2, start: 36, length: 96 }],
+  }
+
+  expect read(sample) == Plan { period: Period.new(date(3, 1), 2), duties: [maria, jose] }
+}
+
+test "a mistake in a plan is refused, with where it is" {
+  (right, wrong, message) = each(
+    ("2027-03-01", "2027-03-02", "first_week must be a Monday"),
+    (`"José"]`, `"José", "maria "]`, "assistants[2]: maria  is already listed"),
+    (`"name": "Brill"`, `"name": "ACME"`, "clients[1]: ACME is already listed"),
+    (`"East", "old`, `"West", "old`, `clients[1]: there's no clock table for "West"`),
+    (`: "José"`, `: "Jose"`, "bookings[1]: Jose isn't one of the assistants"),
+    (`"client": "Brill"`, `"client": "Bril"`, "bookings[1]: Bril isn't one of the clients"),
+    (`"Acme", "date"`, `"Brill", "date"`, "decisions[0]: Maria has no booking with Brill"),
+    ("2027-11-07", "2027-03-14", "decisions[1]: 2027-03-14 is already decided"),
+    ("06:15", "06:10", `"bookings[0].to": must be on a quarter hour`),
+    (`["tue"]`, "[]", `"bookings[1].days": must name at least one day`),
+    (`["Maria"`, `["Ma\tria"`, `"assistants[0]": must not be blank or have control characters`),
+    (`["Maria"`, `[" "`, `"assistants[0]": must not be blank or have control characters`),
+  )
+
+  expect read(sample.replace(right, wrong)) fails BadInput { message }
+}
+
+test "a damaged plan is read or refused, and never panics" (position: u16, new_byte: u8) {
+  var source = copy sample.bytes
+  source[Int(position) % source.size] = new_byte
+  _ = read(source.utf8_lossy()) catch BadInput(_) { return }
+}
