@@ -43,3 +43,11 @@ pub fn instant_of(moment: Moment) -> Instant? {
 pub fn hours_text(count: Size) -> Text {
   "{(count / per_hour).zero_pad(2)}:{(count % per_hour * minutes_each).zero_pad(2)}"
 }
+
+// Writes a time like "Sun 2027-03-14 02:00".
+pub fn local_text(local: LocalTime) -> Text {
+  date = time.Date.from_day_number(day_of(local))
+  "{day_names[date.weekday() - 1]} {date} {hours_text(local.floor_mod(per_day))}"
+}
+
+const day_names: [Str; 7] = ["Mon", "Tue", "Wed", "Thu", "Fri", "Sat", "Sun"]

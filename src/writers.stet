@@ -1,0 +1,114 @@
+// Runs the old writer and the new one, and reads what each wrote with the old reader.
+import time
+import ./duty { Duty }
+import ./old_system { FixedDuty, FixedHours, OldSystem, ReadDuty }
+import ./period { Period }
+import ./placement { Collision, Coverage, place }
+import ./plan { Plan }
+import ./quarters { minutes_each, per_day }
+import ./roster { Entry, Roster }
+
+// A roster file's text, and what the old reader sees in it. Only `read_back` makes one.
+pub type Written { pub readonly text: Text, pub readonly entries: List<Entry> }
+
+// The plan has a decision that can't be carried out.
+pub data BadDecision { message: Text }
+
+// The old reader doesn't see what a writer meant, so one of them has a bug.
+pub data Misread { reason: Text }
+
+pub fn write_new(plan: Plan) -> Written {
+  // The old reader sees each duty just as it was placed. That's checked on every call.
+  claim if succeeds { holds_placed_hours(result.entries, plan) }
+  claim if succeeds { OldSystem.read_roster(text: result.text) returned _ }
+
+  roster = Roster { period: plan.period, entries: placed_entries(plan) }
+  written = read_back(roster.text(), plan.period)
+  if written.entries != roster.entries {
+    fail Misread { reason: "it sees other hours than the new writer wrote" }
+  }
+
+  written
+}
+
+pub spec fn holds_placed_hours(entries: [Entry], plan: Plan) -> Bool {
+  entries.size == plan.duties.size and every at, duty in plan.duties {
+    entries[at].assistant == duty.assistant
+      and entries[at].client == duty.client
+      and entries[at].coverage == place(duty, plan.period)
+  }
+}
+
+fn placed_entries(plan: Plan) -> List<Entry> {
+  claim if succeeds { holds_placed_hours(result, plan) }
+
+  var entries = List<Entry>()
+  for duty in plan.duties {
+    coverage = place(duty, plan.period) catch Collision { slot } {
+      time_taken = quarters.local_text(plan.period.manila_start() + slot)
+      fail BadDecision {
+        message: "a decision moves a skipped time to {time_taken} in Manila, "
+          + "when {duty.assistant} already works for {duty.client}",
+      }
+    }
+
+    entries.push(Entry { assistant: duty.assistant, client: duty.client, coverage })
+  }
+
+  entries
+}
+
+pub fn write_old(plan: Plan) -> Written {
+  duties = plan.duties.map(with_fixed_offset)
+  text = OldSystem.write_roster(plan.period.monday(0), plan.period.weeks, duties)
+  written = read_back(text, plan.period)
+  if written.entries.map(entry => (entry.assistant, entry.client))
+      != duties.map(duty => (duty.assistant, duty.client)) {
+    fail Misread { reason: "it sees other duties than the old writer was given" }
+  }
+
+  written
+}
+
+fn with_fixed_offset(duty: Duty) -> FixedDuty {
+  FixedDuty {
+    assistant: duty.assistant,
+    client: duty.client,
+    utc_offset_minutes: duty.old_offset * minutes_each,
+    hours: duty.shifts.map(shift => FixedHours {
+      weekday: shift.weekday,
+      start_minute: shift.start * minutes_each,
+      end_minute: (shift.start + shift.length) % per_day * minutes_each,
+    }),
+    holidays: duty.holidays.map(day => time.Date.from_day_number(day)),
+  }
+}
+
+fn read_back(take text: Text, period: Period) -> Written {
+  duties = OldSystem.read_roster(text) catch e { fail Misread { reason: e.reason } }
+  entries = duties.map(duty => Entry {
+    assistant: duty.assistant,
+    client: duty.client,
+    coverage: coverage_of(duty, period),
+  })
+
+  Written { text, entries }
+}
+
+fn coverage_of(duty: ReadDuty, period: Period) -> Coverage {
+  var coverage = List.filled(period.slots(), false)
+  for shift in duty.shifts {
+    for slot in slot_at(shift.start, period)..slot_at(shift.end, period) { coverage[slot] = true }
+  }
+
+  coverage
+}
+
+// The period's end counts as a slot here, since a shift may end there.
+fn slot_at(moment: Moment, period: Period) -> Size {
+  if quarters.instant_of(moment) is some(instant) and period.start() <= instant <= period.end() {
+    return instant - period.start()
+  }
+
+  fail Misread { reason: "it sees {moment}, which isn't one of the roster's quarter hours" }
+}
