@@ -1,11 +1,14 @@
 // coverage PLAN CLOCKS OUT
 //
-// Writes the Manila roster for a plan, beside the one that the old writer would have written.
+// Writes the Manila roster for a plan, beside the one that the old writer would have written, and
+// reports clashes and times that need a decision.
 import cli
 import io
 import system
 import ./clock_file { BadInput, read_clocks }
 import ./plan { Plan, read_plan }
+import ./report { report }
+import ./review { Review }
 import ./writers { BadDecision, Misread, Written }
 
 // Turns clients' local hours into a roster of Manila weeks.
@@ -58,8 +61,10 @@ fn run(options: Options) -> u8 {
     }
   }
 
+  review = Review.of(plan, new_roster.entries, old_roster.entries)
   save_rosters(options, new_roster, old_roster) catch io.Error(e) { fail Failure.no_output("{e}") }
-  0
+  io.write_stdout(report(review)) catch e { fail Failure.no_output("the report was lost: {e}") }
+  if review.is_all_clear() { 0 } else { 1 }
 }
 
 // Prints the message on standard error, with any control characters escaped, and returns the code.

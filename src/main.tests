@@ -27,6 +27,25 @@ test "the new roster follows New York's change, and the old one doesn't" with sc
   })
 }
 
+const example_report: Str = embed "../example/report.txt"
+
+test "the example has new clashes and a time to decide, so it exits with 1" with scenarios {
+  with_example(() => {
+    expect run_command("plan clocks out") == CommandResult { exit_code: 1, stdout: example_report }
+  })
+}
+
+test "the example exits with 0 once its clash is mended and its time is decided" with scenarios {
+  decision = `{"assistant": "Paolo", "client": "Coral", "date": "2027-04-04", "choice": "both"}`
+  mended = example_plan
+    .replace("14:00", "13:00")
+    .replace(`"bookings"`, `"decisions": [` + decision + `], "bookings"`)
+  with_example(() => {
+    write_file("plan", mended)
+    expect run_command("plan clocks out").exit_code == 0
+  })
+}
+
 test "bad input exits with 2, and writes nothing" with scenarios {
   with_example(() => {
     write_file("typo", example_plan.replace(`"London"`, `"Londn"`))

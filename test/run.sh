@@ -19,7 +19,8 @@ expect_text() {
   grep -qF -- "$2" "$1" || { echo "expected '$2' in $1, but got: $(cat "$1")"; exit 1; }
 }
 
-expect_exit 0 "$PROGRAM" "$example/plan.json" "$example/clocks.json" rosters
+expect_exit 1 "$PROGRAM" "$example/plan.json" "$example/clocks.json" rosters
+diff "$example/report.txt" out
 expect_text rosters/roster.txt END
 expect_text rosters/old-roster.txt END
 

@@ -1,0 +1,60 @@
+import ./examples { autumn_week, date, spring_week, sundays }
+import ./duty { Duty }
+import ./plan { Plan }
+import ./writers
+
+fn review_of(period: Period, duties: [Duty]) -> Review {
+  plan = Plan { period, duties }
+  Review.of(plan, writers.write_new(plan).entries, writers.write_old(plan).entries)
+}
+
+test "a span names its last day only if it runs past midnight" {
+  midnight = quarters.midnight(date(3, 14))
+  expect span_text(midnight, Span { start: 1, end: 96 }) == "Sun 2027-03-14 00:15 to 24:00"
+  expect span_text(midnight, Span { start: 95, end: 97 })
+    == "Sun 2027-03-14 23:45 to Mon 2027-03-15 00:15"
+}
+
+test "a skipped time needs attention until it's decided" {
+  undecided = review_of(spring_week, [sundays(0, 8)])
+  expect not undecided.is_all_clear()
+  expect report(undecided).contains(
+    "To decide:\n  Maria for Acme: the client's "
+      + "Sun 2027-03-14 02:00 to 03:00 is skipped. Choose drop, earlier or later.\n\nDecided: none"
+  )
+
+  decided = review_of(spring_week, [sundays(0, 8, :drop)])
+  expect decided.is_all_clear()
+  expect report(decided).contains(
+    "To decide: none\n\nDecided:\n  Maria for Acme: the client's "
+      + "Sun 2027-03-14 02:00 to 03:00 is skipped. Chose drop.\n"
+  )
+}
+
+test "only the booked parts of a repeated hour are listed" {
+  var duty = sundays(1, 1)
+  duty.shifts[0].length = 1
+  duty.shifts.push(duty.shifts[0])
+  duty.shifts[1].start += 3
+  expect report(review_of(autumn_week, [duty]))
+    .contains("Sun 2027-11-07 01:00 to 01:15 and Sun 2027-11-07 01:45 to 02:00 is repeated.")
+}
+
+test "a clash needs attention even if the old roster had it" {
+  duties = [sundays(4, 2), Duty { ..sundays(5, 2), client: "Brill" }]
+  review = review_of(Period.new(date(3, 1), 1), duties)
+  expect not review.is_all_clear()
+  expect report(review).contains(
+    "New clashes: none\n\n"
+      + "Clashes in both rosters:\n  Maria for Acme and Brill: Sun 2027-03-07 18:00 to 19:00\n"
+  )
+}
+
+test "a clash that only the old roster has is listed, and needs no attention" {
+  duties = [sundays(4, 1), Duty { ..sundays(5, 1), client: "Brill", old_offset: -4 * 4 }]
+  review = review_of(Period.new(date(3, 1), 1), duties)
+  expect review.is_all_clear()
+  expect report(review).contains(
+    "Clashes only in the old roster:\n  Maria for Acme and Brill: Sun 2027-03-07 17:00 to 18:00\n"
+  )
+}

@@ -1,0 +1,63 @@
+// Gathers what a person needs to know before they use the new roster.
+import ./clashes { Clash, Compared, find_clashes, is_listed }
+import ./flags { Flag, find_flags }
+import ./period { Period }
+import ./plan { Plan }
+import ./roster { Entry }
+
+// `duties` and `flags` have an item for each of the plan's duties.
+pub data Review {
+  period: Period,
+  duties: List<Compared>,
+  flags: List<List<Flag>>,
+  created: List<Clash>,
+  existing: List<Clash>,
+  cleared: List<Clash>,
+}
+
+pub spec fn is_double_booked(entries: [Entry], first: Int, second: Int, slot: Int) -> Bool {
+  0 <= first < second < entries.size
+    and entries[first].assistant == entries[second].assistant
+    and entries[first].coverage.get(slot) == true
+    and entries[second].coverage.get(slot) == true
+}
+
+pub fn Review.of(plan: Plan, by_new: [Entry], by_old: [Entry]) -> Review {
+  require by_new.size == plan.duties.size, by_old.size == plan.duties.size
+  require every entry in by_new { entry.coverage.size == plan.period.slots() }
+  require every entry in by_old { entry.coverage.size == plan.period.slots() }
+
+  // Whatever the old roster says, nobody is double-booked in the new one without being listed.
+  claim every first: Int, second: Int, slot: Int {
+    if is_double_booked(by_new, first, second, slot) {
+      is_listed(result.created, first, second, slot)
+        or is_listed(result.existing, first, second, slot)
+    }
+  }
+
+  claim result.flags.size == plan.duties.size
+  claim every at, duty in plan.duties { result.flags[at] == find_flags(duty, plan.period) }
+
+  duties = List.filled_by(plan.duties.size, at => Compared {
+    assistant: by_new[at].assistant,
+    client: by_new[at].client,
+    by_new: by_new[at].coverage,
+    by_old: by_old[at].coverage,
+  })
+
+  slots = plan.period.slots()
+  Review {
+    period: plan.period,
+    duties,
+    flags: plan.duties.map(duty => find_flags(duty, plan.period)),
+    created: find_clashes(duties, slots, :created),
+    existing: find_clashes(duties, slots, :existing),
+    cleared: find_clashes(duties, slots, :cleared),
+  }
+}
+
+pub fn Review.is_all_clear(self) -> Bool {
+  @created.is_empty()
+    and @existing.is_empty()
+    and @flags.all(of_duty => of_duty.all(flag => flag.decision is not none))
+}
