@@ -3,6 +3,7 @@ import ./clashes { Clash, Compared }
 import ./duty { Anomaly, Choice }
 import ./flags { Flag }
 import ./period { Period }
+import ./placement { Coverage }
 import ./quarters { LocalTime, day_of, hours_text, local_text, per_day }
 import ./review { Review }
 import ./spans { Span }
@@ -16,6 +17,10 @@ pub fn report(review: Review) -> Text {
     section("New clashes", clash_lines(review, review.created)),
     section("Clashes in both rosters", clash_lines(review, review.existing)),
     section("Clashes only in the old roster", clash_lines(review, review.cleared)),
+    section(
+      "Hours that differ from the old roster",
+      review.duties.flat_map(duty => difference_lines(review.period, duty)),
+    ),
   ].join("\n")
 }
 
@@ -72,3 +77,25 @@ fn clash_lines(review: Review, found: [Clash]) -> List<Text> {
 
   lines
 }
+
+// Lists what the new roster adds and removes, in order, below the duty's total in each roster.
+fn difference_lines(period: Period, duty: Compared) -> List<Text> {
+  var changes = only_in(duty.by_new, duty.by_old).map(span => (span, "+"))
+    + only_in(duty.by_old, duty.by_new).map(span => (span, "-"))
+  if changes.is_empty() { return [] }
+  changes.sort_by(((span, _)) => span.start)
+
+  totals = "{total_hours(duty.by_new)} hours, and {total_hours(duty.by_old)} in the old roster"
+  var lines: List<Text> = ["{duty.assistant} for {duty.client}: {totals}"]
+  for (span, sign) in changes {
+    lines.push("  {sign} {span_text(period.manila_start(), span)}")
+  }
+
+  lines
+}
+
+fn only_in(one: Coverage, other: Coverage) -> List<Span> {
+  spans.runs(List.filled_by(one.size, slot => one[slot] and not other[slot]))
+}
+
+fn total_hours(coverage: Coverage) -> Text { hours_text(coverage.count(is_worked => is_worked)) }

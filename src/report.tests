@@ -58,3 +58,12 @@ test "a clash that only the old roster has is listed, and needs no attention" {
     "Clashes only in the old roster:\n  Maria for Acme and Brill: Sun 2027-03-07 17:00 to 18:00\n"
   )
 }
+
+test "a dropped hour shows in the duty's total, and a duty that's unchanged isn't listed" {
+  duties = [sundays(0, 4, :drop), Duty { ..sundays(0, 1), assistant: "Paolo" }]
+  expect report(review_of(spring_week, duties)).ends_with(
+    "Hours that differ from the old roster:\n"
+      + "  Maria for Acme: 03:00 hours, and 04:00 in the old roster\n"
+      + "    - Sun 2027-03-14 16:00 to 17:00\n"
+  )
+}
