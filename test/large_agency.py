@@ -1,0 +1,33 @@
+#!/usr/bin/env python3
+"""Runs a year's roster for a large agency: 500 assistants, with a client in each of three zones."""
+
+import json
+import os
+import subprocess
+import sys
+from pathlib import Path
+
+ASSISTANTS = int(sys.argv[1]) if len(sys.argv) > 1 else 500
+WEEKDAYS = ["mon", "tue", "wed", "thu", "fri"]
+HOURS = {"Sydney": ("09:00", "12:00"), "London": ("11:00", "14:00"), "New York": ("09:00", "12:00")}
+
+plan = {
+    "first_week": "2027-01-04",
+    "weeks": 52,
+    "assistants": [f"Assistant {number}" for number in range(ASSISTANTS)],
+    "clients": [{"name": zone, "zone": zone} for zone in HOURS],
+    "bookings": [
+        {"assistant": f"Assistant {number}", "client": zone, "days": WEEKDAYS, "from": start, "to": end}
+        for number in range(ASSISTANTS)
+        for zone, (start, end) in HOURS.items()
+    ],
+}
+Path("plan.json").write_text(json.dumps(plan))
+clocks = Path(__file__).resolve().parent.parent / "example" / "clocks.json"
+run = subprocess.run([os.environ["PROGRAM"], "plan.json", clocks, "out"], capture_output=True, text=True)
+
+assert (run.returncode, run.stderr) == (1, ""), run.stderr
+assert run.stdout.count("780:00 hours, and 780:00 in the old roster") == 3 * ASSISTANTS
+
+# New York is on summer time while London isn't for two weeks in March, and one in November.
+assert run.stdout.count("for London and New York") == 15 * ASSISTANTS
