@@ -6,9 +6,10 @@ import cli
 import io
 import system
 import ./clock_file { BadInput, read_clocks }
+import ./flags { find_flags }
 import ./plan { Plan, read_plan }
 import ./report { report }
-import ./review { Review }
+import ./review { Review, is_double_booked }
 import ./writers { BadDecision, Misread, Written }
 
 // Turns clients' local hours into a roster of Manila weeks.
@@ -53,6 +54,28 @@ fn save_rosters(options: Options, new_roster: Written, old_roster: Written) {
 }
 
 fn run(options: Options) -> u8 {
+  // The only new roster that's saved is one that passed the old reader's check.
+  claim before save_rosters(_, saved, _) { writers.write_new(_) returned saved }
+  claim never uses io.save except [save_rosters]
+
+  // The command never exits with 0 if its roster has an assistant with two clients at once.
+  claim if succeeds and result == 0 {
+    any writers.write_new(_) returned written {
+      every first: Int, second: Int, slot: Int {
+        not is_double_booked(written.entries, first, second, slot)
+      }
+    }
+  }
+
+  // Nor does it if a flagged time is undecided.
+  claim if succeeds and result == 0 {
+    any load_plan(_) returned plan {
+      every duty in plan.duties {
+        every flag in find_flags(duty, plan.period) { flag.decision is not none }
+      }
+    }
+  }
+
   plan = load_plan(options) catch io.Error(e) { fail Failure.bad_input("{e}") }
   (new_roster, old_roster) = (writers.write_new(plan), writers.write_old(plan)) catch e {
     fail match e {

@@ -111,7 +111,11 @@ fn assign_slots(duty: Duty, period: Period) -> List<LocalTime?> {
 }
 
 pub fn place(duty: Duty, period: Period) -> Coverage {
-  claim if succeeds { result.size == period.slots() }
+  claim if succeeds {
+    result.size == period.slots() and every slot in 0..period.slots() {
+      result[slot] == any local: LocalTime { is_worked_at(duty, local, period.start() + slot) }
+    }
+  }
 
   // A client is never left without their assistant when their clock first reads a booked time,
   // unless they chose its second occurrence.

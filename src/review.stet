@@ -35,6 +35,14 @@ pub fn Review.of(plan: Plan, by_new: [Entry], by_old: [Entry]) -> Review {
     }
   }
 
+  // A clash is called new only if the new roster has it and the old one doesn't.
+  claim every first: Int, second: Int, slot: Int {
+    if is_listed(result.created, first, second, slot) {
+      is_double_booked(by_new, first, second, slot)
+        and not is_double_booked(by_old, first, second, slot)
+    }
+  }
+
   claim result.flags.size == plan.duties.size
   claim every at, duty in plan.duties { result.flags[at] == find_flags(duty, plan.period) }
 
