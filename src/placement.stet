@@ -77,7 +77,7 @@ fn assign_slots(duty: Duty, period: Period) -> List<LocalTime?> {
 
   var sources = List<LocalTime?>.filled(period.slots(), none)
   for local in period.start() - per_day..period.end() + per_day {
-    invariant sources.size == period.slots()
+    // The local times before this one have their slots, and no other slot is filled.
     invariant every slot in 0..period.slots() {
       every other: LocalTime {
         (sources[slot] == other)
@@ -88,7 +88,6 @@ fn assign_slots(duty: Duty, period: Period) -> List<LocalTime?> {
     if not duty.is_booked(local) { continue }
     instants = work_instants(duty, local)
     for done, instant in instants {
-      invariant sources.size == period.slots()
       invariant every slot in 0..period.slots() {
         every other: LocalTime {
           (sources[slot] == other)

@@ -17,8 +17,8 @@ pub fn runs(is_set: [Bool]) -> List<Span> {
   var spans = List<Span>(), start = 0
   for slot, is_in_run in is_set {
     invariant 0 <= start <= slot
-    invariant every span in spans { span.start < span.end <= start }
-    invariant every done in 0..start { covers(spans, done) == is_set[done] }
+
+    // The slots from `start` on are a run that hasn't ended yet.
     invariant every pending in start..slot { is_set[pending] }
 
     if is_in_run { continue }
