@@ -19,3 +19,22 @@
 3. Local times that are skipped or repeated are flagged for a decision.
 4. The old reader sees exactly the hours that the command meant to write.
 5. A clash is called new only if the old writer's roster didn't have it.
+
+## Other rules
+- The base week is the most common one, and the earliest of those that tie.
+- A roster holds the part of a shift that's inside its weeks. The rest belongs to the roster before
+  or after it, and a skipped or repeated time at their border is flagged in both.
+- Bookings that overlap for the same assistant and client are merged, and aren't a clash.
+- A booking whose `from` and `to` are equal lasts 24 hours by the client's clock.
+- Clashes are listed for each pair of clients. A clash that moves is split, quarter hour by quarter
+  hour, into what's new, what both rosters have and what only the old one has.
+- A decision is refused if it moves a skipped time onto hours that the assistant already works for
+  that client, since one of the two would be lost. So is a second decision for the same date.
+- A decision that fits no flagged time does nothing, so one with the wrong date or kind of choice
+  leaves the time flagged.
+- Two assistants, or two clients, can't have names that differ only in case, in spaces at either end
+  or in how an accent is encoded. Bookings and decisions have to spell a name as it's listed.
+- A zone's changes have to be at least two days apart, so that no time occurs more than twice.
+- The weeks have to be within the years 2 to 9998, for the sake of Python's dates.
+- Unknown and repeated JSON fields are refused.
+- Each roster file is replaced whole, and roster.txt last. Neither may overwrite an input.
