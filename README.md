@@ -67,7 +67,7 @@ beside it, and both run in a sandbox with no access to your files or the network
 **Checked on every run:** the old reader sees exactly the intended hours in the new roster, or
 nothing is saved.
 
-**Only tested:** reading the input, the dates of Manila's weeks, which hours each decision picks,
-printing what was found, and all of the Python. One test compares a year in 16 real zones with
-Python's zoneinfo. Another runs a year for 500 assistants with three clients each, which takes
-about 5 seconds.
+**Only tested:** reading the input, when Manila's weeks start, which times a decision covers and
+which hours it picks, printing what was found, and all of the Python. One test compares a year in
+16 real zones with Python's zoneinfo. Another runs a year for 500 assistants with three clients
+each, which takes about 5 seconds.
