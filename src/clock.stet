@@ -39,6 +39,15 @@ pub spec fn ClockTable.jumps_over(self, instant: Int, local: Int) -> Bool {
   @reading_at(instant - 1) < local < @reading_at(instant)
 }
 
+pub spec fn ClockTable.never_reads(self, local: Int) -> Bool {
+  every instant: Int { @reading_at(instant) != local }
+}
+
+// When `local` would have come if the clock had always been set as it is at `set_at`.
+pub spec fn ClockTable.would_read(self, local: Int, set_at: Int) -> Int {
+  set_at + (local - @reading_at(set_at))
+}
+
 pub type Occurrence =
   | once(Instant)
   | repeated(first: Instant, second: Instant)
@@ -72,9 +81,16 @@ pub fn ClockTable.find(self, local: LocalTime) -> Occurrence {
       and @reading_at(later) == local + (later - earlier)
   }
 
-  claim every instant: Int {
-    if @jumps_over(instant, local) {
-      result is :skipped(earlier, later) and earlier < instant <= later
+  claim if result is :skipped(_, _) {
+    any jump: Int { @jumps_over(jump, local) }
+  }
+
+  claim every jump: Int {
+    if @jumps_over(jump, local) {
+      result is :skipped(earlier, later)
+        and earlier < jump <= later
+        and earlier == @would_read(local, jump)
+        and later == @would_read(local, jump - 1)
     }
   }
 
@@ -84,6 +100,7 @@ pub fn ClockTable.find(self, local: LocalTime) -> Occurrence {
   next = @changes.get(past) else return :once(by_old_offset)
   by_new_offset = local - next.offset
 
+  prove if by_new_offset < next.at <= by_old_offset { @jumps_over(next.at, local) }
   match (by_old_offset < next.at, by_new_offset >= next.at) {
     (true, false) => :once(by_old_offset)
     (false, true) => :once(by_new_offset)

@@ -65,7 +65,17 @@ pub fn Duty.is_booked(self, local: LocalTime) -> Bool {
   @shifts.any(shift => shift.start_day(local) is some(day) and not @holidays.has(day))
 }
 
+// What was chosen for the date that `local` is in, whether or not it fits that time.
+pub spec fn Duty.choice_on(self, local: Int) -> Choice? { @decisions.get(local.floor_div(96)) }
+
 pub fn Duty.decision(self, local: LocalTime, anomaly: Anomaly) -> Choice? {
+  // A time is settled by its own date's choice, and only if that's of the right kind.
+  claim result == match (anomaly, @choice_on(local)) {
+    (:skipped, some(:drop | :earlier | :later)) => @choice_on(local)
+    (:repeated, some(:first | :second | :both)) => @choice_on(local)
+    else => none
+  }
+
   choice = try @decisions.get(quarters.day_of(local))
   if choice.settles == anomaly { choice } else { none }
 }

@@ -12,7 +12,7 @@ fn anomaly_in(period: Period, duty: Duty, local: LocalTime) -> Anomaly? {
   claim if is_repeated_in(period, duty, local) { result == :repeated }
   claim if is_skipped_in(period, duty, local) { result == :skipped }
   claim if result == :repeated { is_repeated_in(period, duty, local) }
-  claim if result == :skipped { never_reads(duty, local) }
+  claim if result == :skipped { duty.clock.never_reads(local) }
 
   match duty.clock.find(local) {
     :repeated(first, second) if period.has(first) or period.has(second) => :repeated
@@ -30,10 +30,6 @@ spec fn is_repeated_in(period: Period, duty: Duty, local: Int) -> Bool {
 
 spec fn is_skipped_in(period: Period, duty: Duty, local: Int) -> Bool {
   any instant in period.start()..period.end() { duty.clock.jumps_over(instant, local) }
-}
-
-spec fn never_reads(duty: Duty, local: Int) -> Bool {
-  every instant: Int { duty.clock.reading_at(instant) != local }
 }
 
 // Returns the flags in order of local time.
@@ -57,7 +53,7 @@ pub fn find_flags(duty: Duty, period: Period) -> List<Flag> {
       and flag.decision == duty.decision(flag.local, flag.anomaly)
       and match flag.anomaly {
         :repeated => is_repeated_in(period, duty, flag.local)
-        :skipped => never_reads(duty, flag.local)
+        :skipped => duty.clock.never_reads(flag.local)
       }
   }
 

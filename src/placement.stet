@@ -1,4 +1,5 @@
 // Puts a duty's booked local times into Manila's slots.
+import ./clock { ClockTable }
 import ./duty { Duty }
 import ./period { Period }
 import ./quarters { Instant, LocalTime, per_day }
@@ -10,30 +11,59 @@ pub type Coverage = List<Bool>
 // the two quarter hours.
 pub data Collision { slot: Int }
 
-// True if `instant` is the first at which the client's clock reads `local`.
-spec fn first_reads(duty: Duty, instant: Int, local: Int) -> Bool {
-  duty.clock.reading_at(instant) == local and every before: Int {
-    if before < instant { duty.clock.reading_at(before) != local }
+spec fn has_read_before(clock: ClockTable, instant: Int, local: Int) -> Bool {
+  any before: Int { before < instant and clock.reading_at(before) == local }
+}
+
+spec fn will_read_again(clock: ClockTable, instant: Int, local: Int) -> Bool {
+  any after: Int { after > instant and clock.reading_at(after) == local }
+}
+
+spec fn is_repeated(clock: ClockTable, local: Int) -> Bool {
+  any instant: Int {
+    clock.reading_at(instant) == local and will_read_again(clock, instant, local)
   }
 }
 
-// True if someone decided about the date of `local`, and `instant` is within a day of it.
-spec fn is_decided_near(duty: Duty, instant: Int, local: LocalTime) -> Bool {
-  duty.decisions.has(quarters.day_of(local)) and local - per_day < instant < local + per_day
+// True if `local`, when it's booked, is to be worked at `instant`. This is README.md's table of
+// choices, in terms of what the client's clock shows.
+pub spec fn is_due_at(duty: Duty, local: Int, instant: Int) -> Bool {
+  if duty.clock.reading_at(instant) == local {
+    return match duty.choice_on(local) {
+      some(:both) => true
+      some(:second) => not will_read_again(duty.clock, instant, local)
+      else => not has_read_before(duty.clock, instant, local)
+    }
+  }
+
+  any jump: Int {
+    duty.clock.jumps_over(jump, local) and match duty.choice_on(local) {
+      some(:earlier) => instant == duty.clock.would_read(local, jump)
+      some(:later) => instant == duty.clock.would_read(local, jump - 1)
+      else => false
+    }
+  }
 }
 
 // Returns when a booked time is worked. Until someone decides otherwise, a repeated time is worked
 // the first time round, and a skipped one isn't worked.
 fn work_instants(duty: Duty, local: LocalTime) -> List<Instant> {
-  claim every instant: Int {
-    if first_reads(duty, instant, local) {
-      result.has(instant) or duty.decision(local, :repeated) == :second
-    }
-  }
+  claim every instant: Int { result.has(instant) == is_due_at(duty, local, instant) }
 
-  claim every instant in result {
-    first_reads(duty, instant, local) or is_decided_near(duty, instant, local)
-  }
+  // No time is lost or doubled. It's worked once, unless it's skipped and wasn't moved, or is
+  // repeated and wanted both times.
+  claim result.size
+    == if duty.clock.never_reads(local) {
+      if duty.choice_on(local) is some(:earlier | :later) { 1 } else { 0 }
+    } else {
+      if is_repeated(duty.clock, local) and duty.choice_on(local) == :both { 2 } else { 1 }
+    }
+
+  claim if result is [first, second] { first < second }
+
+  prove if duty.clock.find(local) is :once(only) { duty.clock.reading_at(only) == local }
+  prove duty.clock.never_reads(local) == (duty.clock.find(local) is :skipped(_, _))
+  prove is_repeated(duty.clock, local) == (duty.clock.find(local) is :repeated(_, _))
 
   match duty.clock.find(local) {
     :once(only) => [only]
@@ -110,32 +140,46 @@ fn assign_slots(duty: Duty, period: Period) -> List<LocalTime?> {
 }
 
 pub fn place(duty: Duty, period: Period) -> Coverage {
+  // The assistant is at work just when a booked time is due.
   claim if succeeds {
     result.size == period.slots() and every slot in 0..period.slots() {
-      result[slot] == any local: LocalTime { is_worked_at(duty, local, period.start() + slot) }
+      result[slot] == any local: LocalTime {
+        duty.is_booked(local) and is_due_at(duty, local, period.start() + slot)
+      }
     }
   }
 
-  // A client is never left without their assistant when their clock first reads a booked time,
-  // unless they chose its second occurrence.
+  // It's refused if two booked times are due in one slot, and only then.
+  claim fails == any slot in 0..period.slots() {
+    any one: LocalTime, other: LocalTime {
+      one != other
+        and duty.is_booked(one)
+        and is_due_at(duty, one, period.start() + slot)
+        and duty.is_booked(other)
+        and is_due_at(duty, other, period.start() + slot)
+    }
+  }
+
+  // Whatever was decided, a client has their assistant at every booked time that occurs just once.
   claim if succeeds {
     every slot in 0..period.slots() {
       every local: LocalTime {
-        if duty.is_booked(local) and first_reads(duty, period.start() + slot, local) {
-          result[slot] or duty.decision(local, :repeated) == :second
+        if duty.is_booked(local)
+            and duty.clock.reading_at(period.start() + slot) == local
+            and not is_repeated(duty.clock, local) {
+          result[slot]
         }
       }
     }
   }
 
-  // An assistant is never at work at any other time, unless someone decided so.
-  claim if succeeds {
-    every slot in 0..period.slots() {
+  // Unless someone moved a skipped time, it's never refused, and the assistant only works while the
+  // client's clock shows a booked time.
+  claim if every _, choice in duty.decisions { choice is not (:earlier | :later) } {
+    succeeds and every slot in 0..period.slots() {
       if result[slot] {
         any local: LocalTime {
-          duty.is_booked(local)
-            and (first_reads(duty, period.start() + slot, local)
-              or is_decided_near(duty, period.start() + slot, local))
+          duty.is_booked(local) and duty.clock.reading_at(period.start() + slot) == local
         }
       }
     }

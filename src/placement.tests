@@ -1,3 +1,4 @@
+import ./duty { Choice }
 import ./examples { autumn_week, date, spring_week, sundays }
 
 // Returns a week in which these hours of Manila's Sunday are worked.
@@ -35,6 +36,13 @@ test "a repeated hour is worked the first time unless it's decided otherwise" {
   expect place(sundays(1, 1, :first), autumn_week) == sunday_hours([13])
   expect place(sundays(1, 1, :second), autumn_week) == sunday_hours([14])
   expect place(sundays(0, 3, :both), autumn_week) == sunday_hours([12, 13, 14, 15])
+}
+
+test "a decision leaves the ordinary times of its date alone" {
+  choice = each(Choice.all)
+  expect place(sundays(4, 3, choice), spring_week) == sunday_hours([16, 17, 18])
+  expect place(sundays(4, 3, choice), autumn_week) == sunday_hours([17, 18, 19])
+  expect place(sundays(0, 3, :second), autumn_week) == sunday_hours([12, 14, 15])
 }
 
 test "shifts that overlap book their shared hours once" {
