@@ -80,3 +80,19 @@ test "a full disk exits with 3, and keeps the last roster" with scenarios {
     expect read_file("roster.txt") == "last week's"
   })
 }
+
+test "a date at either end of the calendar does nothing to this year's rosters" with scenarios {
+  day = each("0000-01-01", "0000-12-31", "0001-01-01", "9999-12-31")
+  decision = `{"assistant": "Paolo", "client": "Coral", "choice": "both", "date": "` + day + `"}`
+  zone = `{"offset": "+01:00", "changes": [{"offset": "+02:00", "at": "` + day + `T00:00:00Z"}]}`
+  with_example(() => {
+    (path, text) = each(
+      ("plan", example_plan.replace(`"holidays": [`, `"holidays": ["` + day + `", `)),
+      ("plan", example_plan.replace(`"bookings"`, `"decisions": [` + decision + `], "bookings"`)),
+      ("clocks", example_clocks.replace(`"London"`, `"Paris": ` + zone + `, "London"`)),
+    )
+
+    write_file(path, text)
+    expect run_command("plan clocks out") == CommandResult { exit_code: 1, stdout: example_report }
+  })
+}

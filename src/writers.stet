@@ -80,7 +80,10 @@ fn with_fixed_offset(duty: Duty) -> FixedDuty {
       start_minute: shift.start * minutes_each,
       end_minute: (shift.start + shift.length) % per_day * minutes_each,
     }),
-    holidays: duty.holidays.map(day => time.Date.from_day_number(day)),
+    // Python's dates have no year 0, and no roster's shift can start in it.
+    holidays: duty.holidays
+      .map(day => time.Date.from_day_number(day))
+      .filter(date => date.year > 0),
   }
 }
 
