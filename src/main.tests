@@ -1,5 +1,7 @@
 // These tests run the real main on a simulated machine.
 import server/scenarios { CommandResult, read_file, run_command, set_disk_fault, write_file }
+import ./model { Outcome, predict }
+import ./odd_agencies { clocks_file, draw_agency, plan_file }
 
 const example_plan: Str = embed "../example/plan.json"
 const example_clocks: Str = embed "../example/clocks.json"
@@ -94,5 +96,18 @@ test "a date at either end of the calendar does nothing to this year's rosters" 
 
     write_file(path, text)
     expect run_command("plan clocks out") == CommandResult { exit_code: 1, stdout: example_report }
+  })
+}
+
+test "on odd input, the roster, the report and the exit code are the model's" (seed: u64)
+    with scenarios {
+  agency = draw_agency(seed)
+  with_example(() => {
+    write_file("plan", plan_file(agency))
+    write_file("clocks", clocks_file(agency))
+    CommandResult { exit_code, stdout, stderr } = run_command("plan clocks out")
+    expect Outcome { exit_code, report: stdout, roster: read_file("out/roster.txt") }
+      == predict(agency)
+    expect if exit_code == 2 { stderr.contains("a decision moves") } else { stderr == "" }
   })
 }

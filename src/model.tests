@@ -1,0 +1,201 @@
+// A slow, plain version of the whole command, written from README.md and NOTES.md. It must share no
+// code with the real one. Times count quarter hours since 1970 began, and dates count days.
+import time
+
+// Each change is an instant and an offset.
+pub data Zone { offset: Int, changes: List<(Int, Int)> }
+pub data Client { name: Text, zone: Zone, holidays: List<Int>, old_offset: Int? }
+pub data Booking { weekdays: List<Int>, from: Int, to: Int }
+
+pub data Pair {
+  assistant: Text,
+  client: Client,
+  bookings: List<Booking>,
+  decisions: Map<Int, Text>,
+}
+
+pub data Agency { first_day: Int, weeks: Int, pairs: List<Pair> }
+pub data Outcome { exit_code: Int, report: Text, roster: Text? }
+
+pub fn date_of(day: Int) -> time.Date { time.Date.from_day_number(day) }
+pub fn clock_text(count: Int) -> Text { "{(count / 4).zero_pad(2)}:{(count % 4 * 15).zero_pad(2)}" }
+
+pub fn Agency.start(self) -> Int { @first_day * 96 - 32 }
+fn Agency.has(self, instant: Int) -> Bool { 0 <= instant - @start() < @weeks * 672 }
+
+pub fn Zone.offset_at(self, instant: Int) -> Int {
+  @changes.last_where(((at, _)) => at <= instant)?.1 else @offset
+}
+
+fn booked_times(agency: Agency, pair: Pair) -> List<Int> {
+  var times = Set<Int>()
+  for day in agency.first_day - 4..agency.first_day + 7 * agency.weeks + 4 {
+    if pair.client.holidays.has(day) { continue }
+    for booking in pair.bookings {
+      if not booking.weekdays.has(date_of(day).weekday()) { continue }
+      end = if booking.to > booking.from { booking.to } else { booking.to + 96 }
+      for quarter in booking.from..end { _ = times.add(day * 96 + quarter) }
+    }
+  }
+
+  times.keys().sorted()
+}
+
+// The instants at which a local time could be worked, each with the choices that pick it.
+fn options(zone: Zone, local: Int) -> List<(Int, Text)> {
+  offsets = Set.of(zone.changes.map(((_, offset)) => offset) + [zone.offset])
+  shown = offsets.map(offset => local - offset).filter(at => at + zone.offset_at(at) == local)
+  match shown.sorted() {
+    [only] => [(only, "always")]
+    [first, second] => [(first, "first both undecided"), (second, "second both")]
+    else => {
+      (jump, after) = zone.changes.last_where(((at, _)) => at + zone.offset_at(at - 1) <= local)
+        else panic("a jump")
+      [(local - after, "earlier"), (local - zone.offset_at(jump - 1), "later")]
+    }
+  }
+}
+
+// A flagged local time, with the words that end its line in the report.
+data Flagged { local: Int, is_decided: Bool, ending: Text }
+
+// The instants that a pair works in each roster. One that's in `by_new` twice is a collision.
+data Worked { pair: Pair, by_new: List<Int>, by_old: List<Int>, flagged: List<Flagged> }
+
+fn work_out(agency: Agency, pair: Pair) -> Worked {
+  var worked = Worked { pair, by_new: [], by_old: [], flagged: [] }
+  for local in booked_times(agency, pair) {
+    worked.by_old.push(local - (pair.client.old_offset else pair.client.zone.offset))
+
+    open = options(pair.client.zone, local)
+    (anomaly, prompt) = if open[0].1 == "earlier" {
+      ("skipped", "drop, earlier or later")
+    } else {
+      ("repeated", "first, second or both")
+    }
+
+    given = pair.decisions.get(local.floor_div(96)) else "undecided"
+    is_decided = prompt.contains(given)
+    choice = if is_decided { given } else { "undecided" }
+    for (instant, picked_by) in open {
+      if picked_by == "always" or picked_by.contains(choice) { worked.by_new.push(instant) }
+    }
+
+    if open.size == 2 and open.any(((instant, _)) => agency.has(instant)) {
+      outcome = if is_decided { "Chose {choice}" } else { "Choose {prompt}" }
+      worked.flagged.push(Flagged { local, is_decided, ending: "is {anomaly}. {outcome}." })
+    }
+  }
+
+  worked.by_new = worked.by_new.filter(at => agency.has(at)).sorted()
+  worked.by_old = worked.by_old.filter(at => agency.has(at))
+  worked
+}
+
+fn both(one: [Int], other: [Int]) -> List<Int> { Set.of(one).intersection(Set.of(other)).keys() }
+fn without(one: [Int], other: [Int]) -> List<Int> { Set.of(one).difference(Set.of(other)).keys() }
+
+fn time_text(local: Int) -> Text {
+  date = date_of(local.floor_div(96))
+  name = "MonTueWedThuFriSatSun"[3 * date.weekday() - 3..3 * date.weekday()]
+  "{name} {date} {clock_text(local.floor_mod(96))}"
+}
+
+// Returns the start and the text of each unbroken stretch, by a clock that's `ahead` of the times.
+fn stretches(times: [Int], ahead: Int) -> List<(Int, Text)> {
+  all = Set.of(times.map(at => at + ahead))
+  all.keys().sorted().filter(at => not all.has(at - 1)).map(start => {
+    var end = start
+    while all.has(end) { end += 1 }
+    is_same_day = (end - 1).floor_div(96) == start.floor_div(96)
+    until = if is_same_day { clock_text((end - 1).floor_mod(96) + 1) } else { time_text(end) }
+    (start, "{time_text(start)} to {until}")
+  })
+}
+
+fn Worked.names(self) -> Text { "{@pair.assistant} for {@pair.client.name}" }
+
+fn Worked.flag_lines(self, is_decided: Bool) -> List<Text> {
+  wanted = @flagged.filter(flag => flag.is_decided == is_decided)
+  wanted.group_by(flag => (flag.local.floor_div(96), flag.ending)).map((key, flags) => {
+    times = stretches(flags.map(flag => flag.local), 0).map(((_, text)) => text).join(" and ")
+    "{@names()}: the client's {times} {key.1}"
+  })
+}
+
+// `pick` is given when two pairs overlap in the new roster, and when in the old one.
+fn clash_lines(all: [Worked], pick: fn([Int], [Int]) -> List<Int>) -> List<Text> {
+  var lines = List<Text>()
+  for at, one in all {
+    for other in all[at + 1..] {
+      if one.pair.assistant != other.pair.assistant { continue }
+      times = pick(both(one.by_new, other.by_new), both(one.by_old, other.by_old))
+      for (_, text) in stretches(times, 32) {
+        lines.push("{one.names()} and {other.pair.client.name}: {text}")
+      }
+    }
+  }
+
+  lines
+}
+
+fn Worked.difference_lines(self) -> List<Text> {
+  if @by_new == @by_old { return [] }
+  added = stretches(without(@by_new, @by_old), 32).map(((at, text)) => (at, "  + {text}"))
+  removed = stretches(without(@by_old, @by_new), 32).map(((at, text)) => (at, "  - {text}"))
+  totals = "{clock_text(@by_new.size)} hours, and {clock_text(@by_old.size)} in the old roster"
+  heading: List<Text> = ["{@names()}: {totals}"]
+  heading + (added + removed).sorted().map(((_, line)) => line)
+}
+
+fn Worked.roster_lines(self, agency: Agency) -> Text {
+  var digits = List.filled(agency.weeks * 168, 0)
+  for instant in @by_new {
+    slot = instant - agency.start()
+    digits[slot / 4] += 8 >> (slot % 4)
+  }
+
+  weeks = digits.chunks(168).map(week => week.map(digit => digit.hex(1)).join(""))
+  base = weeks.sorted_by(week => -weeks.count(other => other == week))[0]
+  var text = "DUTY\t{@pair.assistant}\t{@pair.client.name}\nBASE\t{base}\n"
+  for at, week in weeks {
+    if week != base { text.add("{date_of(agency.first_day + 7 * at)}\t{week}\n") }
+  }
+
+  text
+}
+
+pub fn predict(agency: Agency) -> Outcome {
+  all = agency.pairs.map(pair => work_out(agency, pair))
+  if all.any(worked => Set.of(worked.by_new).size < worked.by_new.size) {
+    return Outcome { exit_code: 2, report: "", roster: none }
+  }
+
+  to_decide = all.flat_map(worked => worked.flag_lines(false))
+  created = clash_lines(all, (in_new, in_old) => without(in_new, in_old))
+  existing = clash_lines(all, (in_new, in_old) => both(in_new, in_old))
+
+  monday = date_of(agency.first_day)
+  var report = "Roster of {agency.weeks.with_noun("week", "weeks")} from {monday}, in Manila time\n"
+  for (title, lines) in [
+    ("To decide", to_decide),
+    ("Decided", all.flat_map(worked => worked.flag_lines(true))),
+    ("New clashes", created),
+    ("Clashes in both rosters", existing),
+    (
+      "Clashes only in the old roster",
+      clash_lines(all, (in_new, in_old) => without(in_old, in_new)),
+    ),
+    ("Hours that differ from the old roster", all.flat_map(worked => worked.difference_lines())),
+  ] {
+    report.add("\n{title}:{if lines.is_empty() { " none" } else { "" }}\n")
+    for line in lines { report.add("  {line}\n") }
+  }
+
+  duties = all.map(worked => worked.roster_lines(agency)).join("")
+  Outcome {
+    exit_code: if (to_decide + created + existing).is_empty() { 0 } else { 1 },
+    report,
+    roster: "ROSTER\t{monday}\t{agency.weeks}\n{duties}END\n",
+  }
+}

@@ -1,0 +1,158 @@
+// Draws small agencies whose input is valid but odd, and writes their files. Clocks change every
+// few days and by up to two days, and any date may be at an end of the calendar.
+import json
+import random { Rng }
+import time
+import ./model { Agency, Booking, Client, Pair, Zone, clock_text, date_of }
+
+const first_date = time.Date { year: 0, month: 1, day: 1 }.day_number()
+const last_date = time.Date { year: 9999, month: 12, day: 31 }.day_number()
+const first_monday = time.Date { year: 2, month: 1, day: 7 }.day_number()
+const last_monday = time.Date { year: 9998, month: 12, day: 21 }.day_number()
+const monday_before_1970 = -3
+const monday_in_2027 = time.Date { year: 2027, month: 3, day: 8 }.day_number()
+
+const choices: List<Text> = ["drop", "earlier", "later", "first", "second", "both"]
+const day_names: List<Text> = ["mon", "tue", "wed", "thu", "fri", "sat", "sun"]
+
+// Two of these names are words of the roster's format.
+const assistants: List<Text> = ["END", "Zoë \"Z\" 😀"]
+const client_names: List<Text> = ["BASE", "A: B and C", "\\n"]
+
+fn pick(edit rng: Rng, options: [Int]) -> Int { options[rng.below(options.size)] }
+
+fn draw_offset(edit rng: Rng, near: Int) -> Int {
+  step = pick(edit rng, [-8, -4, -4, -1, 0, 2, 4, 4, -96, 96, rng.below(381) - 190])
+  (near + step).clamp(-95, 95)
+}
+
+fn draw_zone(edit rng: Rng, agency: Agency) -> Zone {
+  var offset = pick(edit rng, [-95, 95, 32, rng.below(191) - 95, rng.below(191) - 95])
+  var instants = List<Int>()
+  if rng.below(4) == 0 { instants.push(first_date * 96) }
+
+  // Often a change is at the very start of the roster, or of one of its weeks.
+  var at =
+    agency.start() + pick(edit rng, [0, rng.below(9) - 4, 668 + rng.below(9), -rng.below(300)])
+  for _ in 0..rng.below(6) {
+    instants.push(at)
+    at += pick(edit rng, [192, 672, 192 + rng.below(600)])
+  }
+
+  if rng.below(4) == 0 { instants.push(last_date * 96 + 95) }
+
+  var zone = Zone { offset, changes: [] }
+  for instant in instants {
+    offset = draw_offset(edit rng, offset)
+    zone.changes.push((instant, offset))
+  }
+
+  zone
+}
+
+// Returns about one in `odds` of the dates that are near the roster or at an end of the calendar.
+fn draw_dates(edit rng: Rng, agency: Agency, odds: Int) -> List<Int> {
+  near = List.filled_by(7 * agency.weeks + 6, day => agency.first_day + day - 3)
+  ([Int(last_date), first_date] + near).filter(_ => rng.below(odds) == 0)
+}
+
+fn draw_booking(edit rng: Rng) -> Booking {
+  from = pick(edit rng, [0, 95, rng.below(96), rng.below(96)])
+  Booking {
+    weekdays: List.filled_by(1 + rng.below(7), _ => 1 + rng.below(7)),
+    from,
+    to: pick(edit rng, [0, from, (from + 1 + rng.below(8)) % 96, rng.below(96)]),
+  }
+}
+
+// A short daily shift that starts as the clock changes, so that there may be room to move it.
+fn draw_booking_at_change(edit rng: Rng, zone: Zone) -> Booking? {
+  (at, offset) = try rng.choice(zone.changes)
+  from = (at + min(offset, zone.offset_at(at - 1))).floor_mod(96)
+  Booking { weekdays: [1, 2, 3, 4, 5, 6, 7], from, to: (from + 1 + rng.below(4)) % 96 }
+}
+
+pub fn draw_agency(seed: u64) -> Agency {
+  var rng = random.new(seed)
+  weeks = 1 + rng.below(3)
+  latest = last_monday - 7 * (weeks - 1)
+  first_day = pick(edit rng, [first_monday, monday_before_1970, monday_in_2027, latest])
+  var agency = Agency { first_day, weeks, pairs: [] }
+
+  for name in client_names {
+    zone = draw_zone(edit rng, agency)
+    old_offset = if rng.below(3) == 0 { some(draw_offset(edit rng, zone.offset)) } else { none }
+    client = Client { name, zone, holidays: draw_dates(edit rng, agency, 6), old_offset }
+    for assistant in assistants {
+      if rng.below(2) == 0 { continue }
+      at_change = if rng.below(2) == 0 { draw_booking_at_change(edit rng, zone) } else { none }
+      var bookings: List<Booking> = [at_change else draw_booking(edit rng)]
+      if rng.below(3) == 0 { bookings.push(draw_booking(edit rng)) }
+      dates = draw_dates(edit rng, agency, 1 + rng.below(2))
+      decisions = Map.of(dates, day => (day, choices[rng.below(6)]))
+      agency.pairs.push(Pair { assistant, client, bookings, decisions })
+    }
+  }
+
+  agency
+}
+
+fn list(items: [Text]) -> Text { "[{items.join(", ")}]" }
+fn quoted(items: [Text]) -> Text { list(items.map(item => json.quote(item))) }
+
+fn offset_text(offset: Int) -> Text {
+  json.quote("{if offset < 0 { "-" } else { "+" }}{clock_text(offset.abs())}")
+}
+
+fn clients_of(agency: Agency) -> List<Client> {
+  Map.of(agency.pairs, pair => (pair.client.name, pair.client)).values()
+}
+
+// Each client has a zone of the same name.
+pub fn clocks_file(agency: Agency) -> Text {
+  zones = clients_of(agency).map(client => {
+    changes = client.zone.changes.map(((at, offset)) => {
+      moment = "{date_of(at.floor_div(96))}T{clock_text(at.floor_mod(96))}:00Z"
+      "\{\"at\": \"{moment}\", \"offset\": {offset_text(offset)}}"
+    })
+
+    "{json.quote(client.name)}: "
+      + "\{\"offset\": {offset_text(client.zone.offset)}, \"changes\": {list(changes)}}"
+  })
+
+  "\{{zones.join(", ")}}"
+}
+
+pub fn plan_file(agency: Agency) -> Text {
+  clients = clients_of(agency).map(client => {
+    name = json.quote(client.name)
+    holidays = quoted(client.holidays.map(day => "{date_of(day)}"))
+    fixed = client.old_offset.map(offset => ", \"old_offset\": {offset_text(offset)}") else ""
+    "\{\"name\": {name}, \"zone\": {name}, \"holidays\": {holidays}{fixed}}"
+  })
+
+  var bookings = List<Text>(), decisions = List<Text>()
+  for pair in agency.pairs {
+    who = "\"assistant\": {json.quote(pair.assistant)}, \"client\": {json.quote(pair.client.name)}"
+    for booking in pair.bookings {
+      days = quoted(booking.weekdays.map(weekday => day_names[weekday - 1]))
+      (from, to) = (clock_text(booking.from), clock_text(booking.to))
+      bookings.push("\{{who}, \"days\": {days}, \"from\": \"{from}\", \"to\": \"{to}\"}")
+    }
+
+    for day, choice in pair.decisions {
+      decisions.push("\{{who}, \"date\": \"{date_of(day)}\", \"choice\": \"{choice}\"}")
+    }
+  }
+
+  """
+    \{
+      "first_week": "{date_of(agency.first_day)}",
+      "weeks": {agency.weeks},
+      "assistants": {quoted(assistants)},
+      "clients": {list(clients)},
+      "bookings": {list(bookings)},
+      "decisions": {list(decisions)}
+    }
+    """
+}
