@@ -28,13 +28,20 @@ fn bitmap_of(week: [Bool]) -> Bitmap {
   digits
 }
 
-// Of equally common weeks, this returns the earliest.
+// True if `base` is one of the weeks, none is more common, and no earlier one is as common.
+spec fn is_first_most_common(weeks: [Bitmap], base: Bitmap) -> Bool {
+  any first in 0..weeks.size {
+    weeks[first] == base and every at, other in weeks {
+      lead = weeks.count(week => week == base) - weeks.count(week => week == other)
+      if at < first { lead > 0 } else { lead >= 0 }
+    }
+  }
+}
+
 fn most_common(weeks: [Bitmap]) -> Bitmap {
   require weeks.size > 0
 
-  claim every other in weeks {
-    weeks.count(week => week == other) <= weeks.count(week => week == result)
-  }
+  claim is_first_most_common(weeks, result)
 
   var counts = Map<Bitmap, Int>()
   for at, bitmap in weeks {
@@ -59,6 +66,13 @@ fn choose_schedule(weeks: [Bitmap]) -> Schedule {
   claim every replacement in result.replacements {
     weeks.get(replacement.week) == replacement.bitmap and replacement.bitmap != result.base
   }
+
+  // No week is replaced twice, which the old reader would refuse.
+  claim every at in 1..result.replacements.size {
+    result.replacements[at - 1].week < result.replacements[at].week
+  }
+
+  claim is_first_most_common(weeks, result.base)
 
   // No other base would need fewer replacements.
   claim every other in weeks {

@@ -12,6 +12,8 @@ test "the most common week is the base, even if it isn't the first" {
 
 test "a tie for the base goes to the earliest week" {
   expect choose_schedule(["b", "a", "a", "b"]).base == "b"
+  expect choose_schedule(["c", "b", "a", "b", "a"]).base == "b"
+  expect choose_schedule(["a", "b"]).base == "a"
 }
 
 test "a roster's text has its base weeks and dated replacements" {
