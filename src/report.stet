@@ -6,14 +6,24 @@ import ./period { Period }
 import ./placement { Coverage }
 import ./quarters { LocalTime, day_of, hours_text, local_text, per_day }
 import ./review { Review }
-import ./spans { Span }
+import ./spans { Span, covers }
 
 pub fn report(review: Review) -> Text {
+  // Every flag is in the report, whatever was decided about it.
+  claim every at, duty in review.duties {
+    every notice in notices(review.flags[at]) { result.contains(notice_line(duty, notice)) }
+  }
+
+  // So is every stretch of every clash in the new roster.
+  claim every clash in review.created + review.existing {
+    every span in clash.spans { result.contains(clash_line(review, clash, span)) }
+  }
+
   weeks = review.period.weeks.with_noun("week", "weeks")
   [
     "Roster of {weeks} from {review.period.monday(0)}, in Manila time\n",
-    section("To decide", flag_lines(review, flag => flag.decision is none)),
-    section("Decided", flag_lines(review, flag => flag.decision is not none)),
+    section("To decide", flag_lines(review, is_decided: false)),
+    section("Decided", flag_lines(review, is_decided: true)),
     section("New clashes", clash_lines(review, review.created)),
     section("Clashes in both rosters", clash_lines(review, review.existing)),
     section("Clashes only in the old roster", clash_lines(review, review.cleared)),
@@ -25,6 +35,8 @@ pub fn report(review: Review) -> Text {
 }
 
 fn section(title: Str, lines: [Text]) -> Text {
+  claim every line in lines { result.contains(line) }
+
   if lines.is_empty() { "{title}: none\n" } else { "{title}:\n  {lines.join("\n  ")}\n" }
 }
 
@@ -36,28 +48,76 @@ fn span_text(origin: LocalTime, span: Span) -> Text {
   "{local_text(start)} to {end_text}"
 }
 
-// There's a line for each of a duty's dates, since that's what one decision covers.
-fn flag_lines(review: Review, is_wanted: fn(Flag) -> Bool) -> List<Text> {
+// A duty's flagged times on one date, since that's what one decision covers. The spans count from
+// that date's midnight.
+pub data Notice { midnight: Int, anomaly: Anomaly, decision: Choice?, spans: List<Span> }
+
+pub spec fn Notice.shows(self, flag: Flag) -> Bool {
+  @anomaly == flag.anomaly and @decision == flag.decision and covers(@spans, flag.local - @midnight)
+}
+
+pub spec fn Notice.shows_only(self, flags: [Flag]) -> Bool {
+  every at: Int {
+    if covers(@spans, at) {
+      any flag in flags { flag.local == @midnight + at and @shows(flag) }
+    }
+  }
+}
+
+fn notice_key(flag: Flag) -> (Int, Anomaly, Choice?) {
+  (day_of(flag.local), flag.anomaly, flag.decision)
+}
+
+fn notice_of(of_date: [Flag]) -> Notice {
+  require of_date.size > 0
+
+  claim if every flag in of_date { notice_key(flag) == notice_key(of_date[0]) } {
+    result.shows_only(of_date) and every flag in of_date { result.shows(flag) }
+  }
+
+  Flag { local, anomaly, decision } = of_date[0]
+  midnight = day_of(local) * per_day
+  is_flagged = List.filled_by(per_day, at => of_date.any(flag => flag.local == midnight + at))
+  Notice { midnight, anomaly, decision, spans: spans.runs(is_flagged) }
+}
+
+pub fn notices(flags: [Flag]) -> List<Notice> {
+  // They show every flag, and nothing else.
+  claim every flag in flags {
+    any notice in result { notice.shows(flag) }
+  }
+
+  claim every notice in result { notice.shows_only(flags) }
+
+  flags.group_by(notice_key).values().map(notice_of)
+}
+
+pub fn notice_line(duty: Compared, notice: Notice) -> Text {
+  times = notice.spans.map(span => span_text(notice.midnight, span)).join(" and ")
+  outcome = if notice.decision is some(choice) {
+    "Chose {choice.name}"
+  } else {
+    prompt(notice.anomaly)
+  }
+
+  "{duty.assistant} for {duty.client}: the client's {times} is {notice.anomaly.name}. {outcome}."
+}
+
+fn flag_lines(review: Review, is_decided: Bool) -> List<Text> {
+  claim every at, duty in review.duties {
+    every notice in notices(review.flags[at]) {
+      if (notice.decision is not none) == is_decided { result.has(notice_line(duty, notice)) }
+    }
+  }
+
   var lines = List<Text>()
   for at, duty in review.duties {
-    wanted = review.flags[at].filter(is_wanted)
-    for of_date in wanted.chunks_by(flag => (day_of(flag.local), flag.anomaly)) {
-      Flag { anomaly, decision, .. } = of_date[0]
-      outcome = if decision is some(choice) { "Chose {choice.name}" } else { prompt(anomaly) }
-      lines.push(
-        "{duty.assistant} for {duty.client}: the client's {flagged_times(of_date)} "
-          + "is {anomaly.name}. {outcome}."
-      )
+    for notice in notices(review.flags[at]) {
+      if (notice.decision is not none) == is_decided { lines.push(notice_line(duty, notice)) }
     }
   }
 
   lines
-}
-
-fn flagged_times(of_date: [Flag]) -> Text {
-  midnight = day_of(of_date[0].local) * per_day
-  is_flagged = List.filled_by(per_day, at => of_date.any(flag => flag.local == midnight + at))
-  spans.runs(is_flagged).map(span => span_text(midnight, span)).join(" and ")
 }
 
 table prompt(anomaly: Anomaly) -> Str {
@@ -65,17 +125,18 @@ table prompt(anomaly: Anomaly) -> Str {
   :repeated => "Choose first, second or both"
 }
 
+pub fn clash_line(review: Review, clash: Clash, span: Span) -> Text {
+  (one, other) = (review.duties[clash.first], review.duties[clash.second])
+  time = span_text(review.period.manila_start(), span)
+  "{one.assistant} for {one.client} and {other.client}: {time}"
+}
+
 fn clash_lines(review: Review, found: [Clash]) -> List<Text> {
-  var lines = List<Text>()
-  for clash in found {
-    (one, other) = (review.duties[clash.first], review.duties[clash.second])
-    for span in clash.spans {
-      time = span_text(review.period.manila_start(), span)
-      lines.push("{one.assistant} for {one.client} and {other.client}: {time}")
-    }
+  claim every clash in found {
+    every span in clash.spans { result.has(clash_line(review, clash, span)) }
   }
 
-  lines
+  found.flat_map(clash => clash.spans.map(span => clash_line(review, clash, span)))
 }
 
 // Lists what the new roster adds and removes, in order, below the duty's total in each roster.

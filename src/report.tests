@@ -31,6 +31,18 @@ test "a skipped time needs attention until it's decided" {
   )
 }
 
+test "every kind of decision is listed" {
+  choice = each(Choice.all)
+  (week, hour, times) = match choice.settles {
+    :skipped => (spring_week, 2, "Sun 2027-03-14 02:00 to 03:00 is skipped")
+    :repeated => (autumn_week, 1, "Sun 2027-11-07 01:00 to 02:00 is repeated")
+  }
+
+  expect report(review_of(week, [sundays(hour, 1, choice)])).contains(
+    "To decide: none\n\nDecided:\n  Maria for Acme: the client's {times}. Chose {choice.name}.\n\n"
+  )
+}
+
 test "only the booked parts of a repeated hour are listed" {
   var duty = sundays(1, 1)
   duty.shifts[0].length = 1
