@@ -42,6 +42,7 @@ fn clash_spans(one: Compared, other: Compared, slots: Size, status: Status) -> L
   require other.by_new.size == slots, other.by_old.size == slots
 
   claim every slot: Int { covers(result, slot) == clashes_at(one, other, slot, status) }
+  claim result.is_empty() or any slot in 0..slots { covers(result, slot) }
 
   spans.runs(List.filled_by(slots, slot => {
     is_in_new = one.by_new[slot] and other.by_new[slot]
@@ -71,6 +72,10 @@ pub fn find_clashes(duties: [Compared], slots: Size, status: Status) -> List<Cla
       covers(clash.spans, slot)
         == clashes_at(duties[clash.first], duties[clash.second], slot, status)
     }
+  }
+
+  claim every clash in result {
+    any slot in 0..slots { covers(clash.spans, slot) }
   }
 
   var found = List<Clash>()

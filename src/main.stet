@@ -76,6 +76,28 @@ fn run(options: Options) -> u8 {
     }
   }
 
+  // Both writers work from the plan that was read, and the review is of what they wrote.
+  claim before writers.write_new(given) { load_plan(_) returned given }
+  claim before writers.write_old(given) { load_plan(_) returned given }
+  claim before save_rosters(_, _, saved) { writers.write_old(_) returned saved }
+  claim before Review.of(given, by_new, by_old) {
+    load_plan(_) returned given
+      and (any writers.write_new(_) returned written { written.entries == by_new })
+      and (any writers.write_old(_) returned written { written.entries == by_old })
+  }
+
+  // Exiting with 0 or 1 means that the rosters were saved, and that the whole report was printed.
+  claim if succeeds {
+    save_rosters returned _
+      and any Review.of(_, _, _) returned reviewed {
+        io.printed() == report(reviewed).bytes
+          and result == if reviewed.is_all_clear() { 0 } else { 1 }
+      }
+  }
+
+  // Wrong input saves nothing.
+  claim if fails Failure.bad_input(_) { io.save never called }
+
   plan = load_plan(options) catch io.Error(e) { fail Failure.bad_input("{e}") }
   (new_roster, old_roster) = (writers.write_new(plan), writers.write_old(plan)) catch e {
     fail match e {

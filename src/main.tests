@@ -2,6 +2,7 @@
 import server/scenarios { CommandResult, read_file, run_command, set_disk_fault, write_file }
 import ./model { Outcome, predict }
 import ./odd_agencies { clocks_file, draw_agency, plan_file }
+import ./old_system { OldSystem }
 
 const example_plan: Str = embed "../example/plan.json"
 const example_clocks: Str = embed "../example/clocks.json"
@@ -71,6 +72,19 @@ test "a roster never overwrites an input" with scenarios {
     write_file("roster.txt", example_plan)
     expect run_command("roster.txt clocks .").exit_code == 2
     expect read_file("roster.txt") == example_plan
+  })
+}
+
+test "a roster that the old reader refuses exits with 3, and isn't saved" with scenarios {
+  OldSystem.write_roster.answer_next("ROSTER\t2027-03-08\t4\n")
+  with_example(() => {
+    reason = "the roster has no END line, so it may have been cut short"
+    expect run_command("plan clocks out") == CommandResult {
+      exit_code: 3,
+      stderr: "coverage: the old reader's check failed: {reason}\n",
+    }
+
+    expect read_file("out/roster.txt") is none and read_file("out/old-roster.txt") is none
   })
 }
 

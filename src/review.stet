@@ -35,12 +35,28 @@ pub fn Review.of(plan: Plan, by_new: [Entry], by_old: [Entry]) -> Review {
     }
   }
 
-  // A clash is called new only if the new roster has it and the old one doesn't.
+  // A clash is called new if the new roster has it and the old one doesn't, and only then.
   claim every first: Int, second: Int, slot: Int {
     if is_listed(result.created, first, second, slot) {
       is_double_booked(by_new, first, second, slot)
         and not is_double_booked(by_old, first, second, slot)
     }
+  }
+
+  claim every first: Int, second: Int, slot: Int {
+    if is_listed(result.existing, first, second, slot) {
+      is_double_booked(by_new, first, second, slot)
+        and by_old[first].coverage[slot]
+        and by_old[second].coverage[slot]
+    }
+  }
+
+  // It only needs attention if someone is double-booked, or a flagged time is undecided.
+  claim if not result.is_all_clear() {
+    (any first: Int, second: Int, slot: Int { is_double_booked(by_new, first, second, slot) })
+      or any duty in plan.duties {
+        any flag in find_flags(duty, plan.period) { flag.decision is none }
+      }
   }
 
   claim result.flags.size == plan.duties.size

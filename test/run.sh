@@ -24,6 +24,12 @@ diff "$example/report.txt" out
 expect_text rosters/roster.txt END
 expect_text rosters/old-roster.txt END
 
+# A report that's lost mustn't pass for one that was read. Only some systems have /dev/full.
+if [ -c /dev/full ]; then
+  expect_exit 3 sh -c '"$@" > /dev/full' sh "$PROGRAM" "$example/plan.json" "$example/clocks.json" rosters
+  expect_text err 'the report was lost'
+fi
+
 expect_exit 2 "$PROGRAM" missing "$example/clocks.json" rosters
 expect_text err 'no such file or folder'
 
