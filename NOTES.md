@@ -38,3 +38,4 @@
 - The weeks have to be within the years 2 to 9998, for the sake of Python's dates.
 - Unknown and repeated JSON fields are refused.
 - Each roster file is replaced whole, and roster.txt last. Neither may overwrite an input.
+- Runs into one folder take turns to save, so one may wait for another.

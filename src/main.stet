@@ -48,7 +48,9 @@ fn save_rosters(options: Options, new_roster: Written, old_roster: Written) {
   refuse_to_overwrite_input(options, old_path)
   refuse_to_overwrite_input(options, new_path)
 
+  // Runs take turns, or the folder could end up with a roster from each.
   io.make_folders(folder)
+  _lock = io.lock("{folder}/")
   io.save(old_path, old_roster.text)
   io.save(new_path, new_roster.text)
 }

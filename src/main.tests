@@ -1,5 +1,7 @@
 // These tests run the real main on a simulated machine.
-import server/scenarios { CommandResult, read_file, run_command, set_disk_fault, write_file }
+import server/scenarios {
+  CommandResult, check_concurrent, power_loss, read_file, run_command, set_disk_fault, write_file,
+}
 import ./model { Outcome, predict }
 import ./odd_agencies { clocks_file, draw_agency, plan_file }
 import ./old_system { OldSystem }
@@ -68,10 +70,38 @@ test "bad input exits with 2, and writes nothing" with scenarios {
 }
 
 test "a roster never overwrites an input" with scenarios {
+  name = each("roster.txt", "old-roster.txt")
+  (input, arguments) = each((example_plan, "{name} clocks ."), (example_clocks, "plan {name} ."))
   with_example(() => {
-    write_file("roster.txt", example_plan)
-    expect run_command("roster.txt clocks .").exit_code == 2
-    expect read_file("roster.txt") == example_plan
+    write_file(name, input)
+    expect run_command(arguments).exit_code == 2
+    expect read_file(name) == input
+  })
+}
+
+fn rosters_in(folder: Str) -> (Text?, Text?) {
+  (read_file("{folder}/old-roster.txt"), read_file("{folder}/roster.txt"))
+}
+
+test "two runs into one folder leave both rosters from the same run" with scenarios {
+  with_example(() => {
+    write_file("other", example_plan.replace("14:00", "13:00"))
+    check_concurrent("plan clocks out", "other clocks out")
+  })
+}
+
+test "whatever fails, each roster is whole, and roster.txt is replaced last" with scenarios {
+  with_example(() => {
+    write_file("other", example_plan.replace("14:00", "13:00"))
+    _ = run_command("plan clocks ahead")
+    _ = run_command("other clocks out")
+    (before, after) = (rosters_in("out"), rosters_in("ahead"))
+
+    var exit_code = 0
+    simulate(() => { exit_code = run_command("plan clocks out").exit_code })
+    power_loss()
+    left = rosters_in("out")
+    expect left == after or (exit_code != 1 and (left == before or left == (after.0, before.1)))
   })
 }
 
