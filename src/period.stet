@@ -8,6 +8,7 @@ const latest_day = time.Date { year: 9998, month: 12, day: 31 }.day_number()
 
 pub type Period { first_day: time.DayNumber, pub readonly weeks: Int }
   claim @weeks >= 1 and earliest_day <= @first_day and @first_day + 7 * @weeks - 1 <= latest_day
+  claim @first_day.floor_mod(7) == 4  // It's a Monday, since day 0 was a Thursday.
 
 pub table BadPeriod | message: Str {
   not_monday        | "first_week must be a Monday"
@@ -16,6 +17,19 @@ pub table BadPeriod | message: Str {
 }
 
 pub fn Period.new(first_monday: time.Date, weeks: Int) -> Period {
+  // The roster starts at that Monday's midnight in Manila, eight hours before UTC's.
+  claim if succeeds {
+    result.start() == first_monday.day_number() * 96 - 32
+      and result.end() == result.start() + weeks * 672
+      and result.monday(0) == first_monday
+  }
+
+  // Any whole weeks that fit the calendar are accepted.
+  claim succeeds
+    == (first_monday.weekday() == 1
+      and weeks >= 1
+      and earliest_day <= first_monday.day_number() <= latest_day + 1 - 7 * weeks)
+
   if first_monday.weekday() != 1 { fail BadPeriod.not_monday }
   if weeks < 1 { fail BadPeriod.no_weeks }
 
@@ -29,6 +43,8 @@ pub fn Period.new(first_monday: time.Date, weeks: Int) -> Period {
 
 pub fn Period.monday(self, week: Int) -> time.Date {
   require 0 <= week < @weeks
+
+  claim result.day_number() * 96 - 32 == @start() + week * 672
 
   time.Date.from_day_number(@first_day + 7 * week)
 }
