@@ -39,6 +39,41 @@ type Duties = Map<(Text, Text), Duty>
 
 pub fn read_plan(source: [u8], clocks: Map<Text, ClockTable>) -> Plan {
   input = json.decode_strict<PlanInput>(source) catch e { fail BadInput { message: "{e}" } }
+  plan_of(input, clocks)
+}
+
+fn plan_of(input: PlanInput, clocks: Map<Text, ClockTable>) -> Plan {
+  claim if succeeds { result.period == Period.new(input.first_week, input.weeks) }
+
+  // No booking is lost.
+  claim if succeeds {
+    every booking in input.bookings {
+      any duty in result.duties {
+        duty.assistant == booking.assistant and duty.client == booking.client
+      }
+    }
+  }
+
+  // A duty has just the shifts, clock, holidays and decisions that the input gives it.
+  claim if succeeds {
+    every duty in result.duties {
+      has_booked_shifts(duty, input.bookings)
+        and has_listed_client(duty, input.clients, clocks)
+        and has_own_decisions(duty, input.decisions)
+    }
+  }
+
+  // No clash can hide behind two spellings of an assistant's name.
+  claim if succeeds {
+    every one in result.duties {
+      every other in result.duties {
+        if unicode.name_key(one.assistant) == unicode.name_key(other.assistant) {
+          one.assistant == other.assistant
+        }
+      }
+    }
+  }
+
   period = Period.new(input.first_week, input.weeks) catch e {
     fail BadInput { message: e.message }
   }
@@ -56,12 +91,59 @@ pub fn read_plan(source: [u8], clocks: Map<Text, ClockTable>) -> Plan {
   Plan { period, duties: duties.values() }
 }
 
+// True if the booking has this shift. A shift lasts a day at most, so its two ends fix its length.
+spec fn Booking.has(self, shift: WeeklyShift) -> Bool {
+  (any day in @days { Int(day) + 1 == shift.weekday })
+    and @from.ms_since_midnight() == shift.start * 900_000
+    and @to.ms_since_midnight() == (shift.start + shift.length) % 96 * 900_000
+}
+
+spec fn has_booked_shifts(duty: Duty, bookings: [Booking]) -> Bool {
+  every shift: WeeklyShift {
+    duty.shifts.has(shift) == any booking in bookings {
+      booking.assistant == duty.assistant and booking.client == duty.client and booking.has(shift)
+    }
+  }
+}
+
+spec fn follows_client(duty: Duty, client: Client, clock: ClockTable) -> Bool {
+  duty.client == client.name
+    and duty.clock == clock
+    and duty.old_offset == (client.old_offset?.quarters else clock.first_offset)
+    and every day: Int {
+      duty.holidays.has(day) == any date in client.holidays { date.day_number() == day }
+    }
+}
+
+spec fn has_listed_client(duty: Duty, clients: [Client], clocks: Map<Text, ClockTable>) -> Bool {
+  any client in clients {
+    clocks.get(client.zone) is some(clock) and follows_client(duty, client, clock)
+  }
+}
+
+spec fn has_own_decisions(duty: Duty, decisions: [Decision]) -> Bool {
+  every day: Int, choice: Choice {
+    (duty.decisions.get(day) == choice) == any decision in decisions {
+      decision.assistant == duty.assistant
+        and decision.client == duty.client
+        and decision.date.day_number() == day
+        and decision.choice == choice
+    }
+  }
+}
+
 fn refuse(list: Str, index: Int, reason: Str) -> never {
   fail BadInput { message: "{list}[{index}]: {reason}" }
 }
 
 // One person under two spellings could be booked twice with no clash.
 fn check_distinct(list: Str, names: [Name]) {
+  claim fails == any later in 0..names.size {
+    any earlier in 0..later {
+      unicode.name_key(names[earlier]) == unicode.name_key(names[later])
+    }
+  }
+
   var seen = Set<Text>()
   for index, name in names {
     if not seen.add(unicode.name_key(name)) { refuse(list, index, "{name} is already listed") }
@@ -69,11 +151,37 @@ fn check_distinct(list: Str, names: [Name]) {
 }
 
 fn book_duties(input: PlanInput, clocks: Map<Text, ClockTable>) -> Duties {
+  claim if succeeds {
+    every booking in input.bookings { result.has((booking.assistant, booking.client)) }
+  }
+
+  claim if succeeds {
+    every key, duty in result {
+      key == (duty.assistant, duty.client)
+        and has_booked_shifts(duty, input.bookings)
+        and has_listed_client(duty, input.clients, clocks)
+        and (any name in input.assistants { name == duty.assistant })
+        and duty.decisions.is_empty()
+    }
+  }
+
   assistants = Set.of(input.assistants)
   clients = Map.of(input.clients, client => (client.name, client))
 
   var duties: Duties = Map()
   for index, booking in input.bookings {
+    invariant every done in input.bookings[..index] { duties.has((done.assistant, done.client)) }
+    invariant every key, duty in duties {
+      key == (duty.assistant, duty.client) and duty.decisions.is_empty()
+    }
+
+    invariant every _, duty in duties { has_booked_shifts(duty, input.bookings[..index]) }
+    invariant every _, duty in duties {
+      any name in input.assistants { name == duty.assistant }
+    }
+
+    invariant every _, duty in duties { has_listed_client(duty, input.clients, clocks) }
+
     if not assistants.has(booking.assistant) {
       refuse("bookings", index, "{booking.assistant} isn't one of the assistants")
     }
@@ -92,6 +200,8 @@ fn book_duties(input: PlanInput, clocks: Map<Text, ClockTable>) -> Duties {
 }
 
 fn new_duty(assistant: Str, client: Client, clock: ClockTable) -> Duty {
+  claim follows_client(result, client, clock)
+
   Duty {
     assistant,
     client: client.name,
@@ -107,13 +217,34 @@ fn quarter_of(clock_time: ClockTime) -> QuarterOfDay {
 
 // Unless a shift ends later in the day than it starts, it ends the next day.
 fn Booking.shifts(self) -> List<WeeklyShift> {
+  claim every shift: WeeklyShift { result.has(shift) == @has(shift) }
+
   (start, end) = (quarter_of(@from), quarter_of(@to))
   length = if end > start { end - start } else { end + per_day - start }
   @days.map(day => WeeklyShift { weekday: Int(day) + 1, start, length })
 }
 
+spec fn differ_only_in_decisions(after: Duties, before: Duties) -> Bool {
+  (every key, _ in before { after.has(key) }) and every key, duty in after {
+    before.get(key) is some(was) and identical(duty, Duty { ..was, decisions: duty.decisions })
+  }
+}
+
 fn record_decisions(edit duties: Duties, decisions: [Decision]) {
+  require every key, duty in duties {
+    key == (duty.assistant, duty.client) and duty.decisions.is_empty()
+  }
+
+  claim if succeeds {
+    every _, duty in duties { has_own_decisions(duty, decisions) }
+  }
+
+  claim if succeeds { differ_only_in_decisions(duties, old duties) }
+
   for index, decision in decisions {
+    invariant every _, duty in duties { has_own_decisions(duty, decisions[..index]) }
+    invariant differ_only_in_decisions(duties, old duties)
+
     edit duty = duties.get((decision.assistant, decision.client))
       else refuse("decisions", index, "{decision.assistant} has no booking with {decision.client}")
     day = decision.date.day_number()

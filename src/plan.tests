@@ -1,4 +1,7 @@
 import ./examples { date }
+import ./report { report }
+import ./review { Review }
+import ./writers { write_new, write_old }
 
 const sample = """
   \{
@@ -55,6 +58,9 @@ test "a mistake in a plan is refused, with where it is" {
   (right, wrong, message) = each(
     ("2027-03-01", "2027-03-02", "first_week must be a Monday"),
     (`"José"]`, `"José", "maria "]`, "assistants[2]: maria  is already listed"),
+    (`"José"]`, `"José", "Jose\u0301"]`, "assistants[2]: Jose\u{301} is already listed"),
+    ("\"weeks\": 2", "\"weeks\": 0", "weeks must be at least 1"),
+    ("2027-03-01", "0000-01-03", "the weeks must be within the years 2 to 9998"),
     (`"name": "Brill"`, `"name": "ACME"`, "clients[1]: ACME is already listed"),
     (`"East", "old`, `"West", "old`, `clients[1]: there's no clock table for "West"`),
     (`: "José"`, `: "Jose"`, "bookings[1]: Jose isn't one of the assistants"),
@@ -70,8 +76,20 @@ test "a mistake in a plan is refused, with where it is" {
   expect read(sample.replace(right, wrong)) fails BadInput { message }
 }
 
-test "a damaged plan is read or refused, and never panics" (position: u16, new_byte: u8) {
+test "an unknown or repeated field is refused, so that no holiday or decision is passed over" {
+  (right, wrong) = each(
+    ("holidays", "holiday"),
+    ("decisions", "decision"),
+    (`"weeks": 2`, `"weeks": 2, "weeks": 3`),
+  )
+
+  expect read(sample.replace(right, wrong)) fails BadInput { .. }
+}
+
+test "a damaged plan is refused, or gets both rosters and a report" (position: u16, new_byte: u8) {
   var source = copy sample.bytes
   source[Int(position) % source.size] = new_byte
-  _ = read(source.utf8_lossy()) catch BadInput(_) { return }
+  plan = read(source.utf8_lossy()) catch BadInput(_) { return }
+  review = Review.of(plan, write_new(plan).entries, write_old(plan).entries)
+  expect report(review).starts_with("Roster of ")
 }
