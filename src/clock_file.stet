@@ -40,6 +40,16 @@ pub fn read_clocks(source: [u8]) -> Map<Text, ClockTable> {
 }
 
 fn table_of(name: Str, zone: ZoneInput) -> ClockTable {
+  // The table has each of the zone's changes, at its exact moment, and no other.
+  claim if succeeds {
+    result.first_offset == zone.offset.quarters
+      and result.changes.size == zone.changes.size
+      and every at, given in zone.changes {
+        result.changes[at].at * 900_000_000 == given.at.micros()
+          and result.changes[at].offset == given.offset.quarters
+      }
+  }
+
   var clock = ClockTable.new(zone.offset.quarters)
   for index, change in zone.changes {
     place = "{name}.changes[{index}]"

@@ -21,6 +21,7 @@ pub fn write_new(plan: Plan) -> Written {
   // The old reader sees each duty just as it was placed. That's checked on every call.
   claim if succeeds { holds_placed_hours(result.entries, plan) }
   claim if succeeds { OldSystem.read_roster(text: result.text) returned _ }
+  claim if succeeds { read_back(_, plan.period) returned result }
 
   roster = Roster { period: plan.period, entries: placed_entries(plan) }
   written = read_back(roster.text(), plan.period)
@@ -59,6 +60,9 @@ fn placed_entries(plan: Plan) -> List<Entry> {
 }
 
 pub fn write_old(plan: Plan) -> Written {
+  claim if succeeds { OldSystem.write_roster returned result.text }
+  claim if succeeds { read_back(_, plan.period) returned result }
+
   duties = plan.duties.map(with_fixed_offset)
   text = OldSystem.write_roster(plan.period.monday(0), plan.period.weeks, duties)
   written = read_back(text, plan.period)
@@ -88,6 +92,17 @@ fn with_fixed_offset(duty: Duty) -> FixedDuty {
 }
 
 fn read_back(take text: Text, period: Period) -> Written {
+  // The entries are what the old reader sees in this very text.
+  claim if succeeds {
+    any OldSystem.read_roster(given) returned seen {
+      given == result.text and result.entries.size == seen.size and every at, duty in seen {
+        result.entries[at].assistant == duty.assistant
+          and result.entries[at].client == duty.client
+          and shows_shifts(result.entries[at].coverage, duty, period)
+      }
+    }
+  }
+
   duties = OldSystem.read_roster(text) catch e { fail Misread { reason: e.reason } }
   entries = duties.map(duty => Entry {
     assistant: duty.assistant,
@@ -98,7 +113,19 @@ fn read_back(take text: Text, period: Period) -> Written {
   Written { text, entries }
 }
 
+const micros_each = 15 * 60 * 1_000_000
+
+spec fn shows_shifts(coverage: Coverage, duty: ReadDuty, period: Period) -> Bool {
+  coverage.size == period.slots() and every slot in 0..period.slots() {
+    coverage[slot] == any shift in duty.shifts {
+      shift.start.micros() <= (period.start() + slot) * micros_each < shift.end.micros()
+    }
+  }
+}
+
 fn coverage_of(duty: ReadDuty, period: Period) -> Coverage {
+  claim if succeeds { shows_shifts(result, duty, period) }
+
   var coverage = List.filled(period.slots(), false)
   for shift in duty.shifts {
     for slot in slot_at(shift.start, period)..slot_at(shift.end, period) { coverage[slot] = true }
@@ -109,6 +136,10 @@ fn coverage_of(duty: ReadDuty, period: Period) -> Coverage {
 
 // The period's end counts as a slot here, since a shift may end there.
 fn slot_at(moment: Moment, period: Period) -> Size {
+  claim if succeeds {
+    result <= period.slots() and (period.start() + result) * micros_each == moment.micros()
+  }
+
   if quarters.instant_of(moment) is some(instant) and period.start() <= instant <= period.end() {
     return instant - period.start()
   }
