@@ -2,7 +2,7 @@
 """Checks a year of random bookings in real time zones against Python's zoneinfo.
 
 The model works backward from each Manila quarter hour, where the command works forward from each
-local one. It predicts both rosters, the times to decide, and every clash.
+local one. It predicts both rosters, the flagged times, what each decision does, and every clash.
 """
 
 import json
@@ -13,7 +13,7 @@ import subprocess
 import sys
 import zoneinfo
 from datetime import datetime, timedelta, timezone
-from itertools import combinations
+from itertools import combinations, cycle
 from pathlib import Path
 
 sys.dont_write_bytecode = True
@@ -25,6 +25,7 @@ ZONES = """America/New_York America/Los_Angeles America/St_Johns America/Santiag
     America/Nuuk Europe/London Africa/Cairo Africa/Casablanca Asia/Kathmandu Australia/Sydney
     Australia/Lord_Howe Pacific/Chatham Pacific/Kiritimati Pacific/Pago_Pago Antarctica/Troll""".split()
 DAYS = "mon tue wed thu fri sat sun".split()
+CHOICES = {"skipped": ["drop", "earlier", "later"], "repeated": ["first", "second", "both"]}
 QUARTER = timedelta(minutes=15)
 MANILA = timezone(timedelta(hours=8))
 START = datetime(2026, 12, 28, tzinfo=MANILA)
@@ -49,6 +50,15 @@ def random_booking(rng, assistant, client):
     return {"assistant": assistant, "client": client, "days": days, "from": start, "to": end}
 
 
+def booking_in_jump(readings, assistant, client):
+    """Books just the times that the clock jumps over, so that there's room to move them."""
+    for before, after in zip(readings, readings[1:]):
+        if after.utcoffset() > before.utcoffset():
+            start = before.replace(tzinfo=None) + QUARTER
+            hours = {"days": [DAYS[start.weekday()]], "from": f"{start:%H:%M}", "to": f"{after:%H:%M}"}
+            return {"assistant": assistant, "client": client, **hours}
+
+
 def booked_times(bookings, holidays):
     times = set()
     for booking in bookings:
@@ -63,6 +73,19 @@ def booked_times(bookings, holidays):
 def anomaly(local, zone):
     first, second = (local.replace(tzinfo=zone, fold=fold).utcoffset() for fold in (0, 1))
     return None if first == second else "repeated" if first > second else "skipped"
+
+
+def chosen_instants(local, zone, choice):
+    # zoneinfo places a time by the offset from before the change, or with fold=1 by the one after.
+    folds = {"drop": [], "later": [0], "earlier": [1], "first": [0], "second": [1], "both": [0, 1]}
+    return {local.replace(tzinfo=zone, fold=fold).astimezone(MANILA) for fold in folds[choice]}
+
+
+def decide(times, zone, choice, worked):
+    """Returns the hours after a decision about one date's times, or None if it would lose some."""
+    others = {at for at in worked if at.astimezone(zone).replace(tzinfo=None) not in times}
+    chosen = {at for local in times for at in chosen_instants(local, zone, choice)}
+    return None if others & chosen else others | chosen
 
 
 def quarters_between(start, end):
@@ -107,12 +130,15 @@ def main():
     zones = {name: zoneinfo.ZoneInfo(name) for name in ZONES}
     readings = {name: [instant.astimezone(zone) for instant in INSTANTS] for name, zone in zones.items()}
     holidays = {name: [str(day) for day in rng.sample(DATES, 20)] for name in ZONES}
-    assistants = [f"Assistant {number}" for number in range(16)]
+    assistants = [f"Assistant {number}" for number in range(20)]
+    turns = {kind: cycle([*choices, None]) for kind, choices in CHOICES.items()}
 
-    bookings, new, old, to_decide = [], {}, {}, set()
+    bookings, decisions, new, old, to_decide, decided = [], [], {}, {}, set(), set()
     for assistant in assistants:
         for client in rng.sample(ZONES, 3):
             own = [random_booking(rng, assistant, client) for _ in range(rng.randint(1, 2))]
+            if rng.random() < 0.25 and (in_jump := booking_in_jump(readings[client], assistant, client)):
+                own = [in_jump]
             bookings += own
             booked = booked_times(own, holidays[client])
             fixed = timezone(readings[client][0].utcoffset())
@@ -122,7 +148,20 @@ def main():
                 if reading.replace(tzinfo=None) in booked and not reading.fold
             }
             old[assistant, client] = {at for at in INSTANTS if at.astimezone(fixed).replace(tzinfo=None) in booked}
-            to_decide |= {(f"{assistant} for {client}", at) for at in booked if anomaly(at, zones[client])}
+
+            flagged = {at for at in booked if anomaly(at, zones[client])}
+            for day in sorted({at.date() for at in flagged}):
+                times = {at for at in flagged if at.date() == day}
+                listed = {(f"{assistant} for {client}", at) for at in times}
+                choice = next(turns[anomaly(min(times), zones[client])])
+                if choice and (hours := decide(times, zones[client], choice, new[assistant, client])):
+                    decisions.append({"assistant": assistant, "client": client, "date": str(day), "choice": choice})
+                    new[assistant, client] = hours
+                    decided |= listed
+                else:
+                    to_decide |= listed
+
+    assert len({decision["choice"] for decision in decisions}) == 6, "some choice isn't tried"
 
     plan = {
         "first_week": str(START.date()),
@@ -130,6 +169,7 @@ def main():
         "assistants": assistants,
         "clients": [{"name": name, "zone": name, "holidays": holidays[name]} for name in ZONES],
         "bookings": bookings,
+        "decisions": decisions,
     }
     Path("plan.json").write_text(json.dumps(plan))
     Path("clocks.json").write_text(json.dumps({name: clock_table(readings[name]) for name in ZONES}))
@@ -141,6 +181,7 @@ def main():
     new_clashes, old_clashes = clashes(new), clashes(old)
     for title, expected in [
         ("To decide", to_decide),
+        ("Decided", decided),
         ("New clashes", new_clashes - old_clashes),
         ("Clashes in both rosters", new_clashes & old_clashes),
         ("Clashes only in the old roster", old_clashes - new_clashes),
