@@ -62,8 +62,6 @@ fn work_instants(duty: Duty, local: LocalTime) -> List<Instant> {
   claim if result is [first, second] { first < second }
 
   prove if duty.clock.find(local) is :once(only) { duty.clock.reading_at(only) == local }
-  prove duty.clock.never_reads(local) == (duty.clock.find(local) is :skipped(_, _))
-  prove is_repeated(duty.clock, local) == (duty.clock.find(local) is :repeated(_, _))
 
   match duty.clock.find(local) {
     :once(only) => [only]

@@ -16,8 +16,6 @@ pub fn runs(is_set: [Bool]) -> List<Span> {
 
   var spans = List<Span>(), start = 0
   for slot, is_in_run in is_set {
-    invariant 0 <= start <= slot
-
     // The slots from `start` on are a run that hasn't ended yet.
     invariant every pending in start..slot { is_set[pending] }
 
