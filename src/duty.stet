@@ -1,4 +1,5 @@
 // What one client has booked of one assistant, by the client's own clock.
+import time
 import ./clock { ClockTable }
 import ./quarters { LocalTime, Offset, QuarterOfDay, per_day, per_week }
 
@@ -37,6 +38,11 @@ const weekday_of_day_zero = 4
 
 spec fn WeeklyShift.starts_on(self, day: Int) -> Bool {
   (day + weekday_of_day_zero - 1).floor_mod(7) + 1 == @weekday
+}
+
+// The code and `starts_on` share that constant, so this ties it to the calendar.
+proof fn starts_on_its_weekday(shift: WeeklyShift, date: time.Date) {
+  claim shift.starts_on(date.day_number()) == (date.weekday() == shift.weekday)
 }
 
 spec fn WeeklyShift.covers(self, start_day: Int, local: Int) -> Bool {
