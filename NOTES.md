@@ -30,12 +30,16 @@
   hour, into what's new, what both rosters have and what only the old one has.
 - A decision is refused if it moves a skipped time onto hours that the assistant already works for
   that client, since one of the two would be lost. So is a second decision for the same date.
+- A date with both skipped and repeated times can only have one kind decided, so the other stays
+  flagged. That takes a clock that goes back by more than a day.
 - A decision that fits no flagged time does nothing, so one with the wrong date or kind of choice
   leaves the time flagged.
 - Two assistants, or two clients, can't have names that differ only in case, in spaces at either end
-  or in how an accent is encoded. Bookings and decisions have to spell a name as it's listed.
+  or in how an accent is encoded. Any other difference makes another name, even one that can't be
+  seen. Bookings and decisions have to spell a name as it's listed.
 - A zone's changes have to be at least two days apart, so that no time occurs more than twice.
-- The weeks have to be within the years 2 to 9998, for the sake of Python's dates.
+- The weeks have to be within the years 2 to 9998, for the sake of Python's dates. Any other date
+  may be in the years 0 to 9999.
 - Unknown and repeated JSON fields are refused.
 - Each roster file is replaced whole, and roster.txt last. Neither may overwrite an input.
 - Runs into one folder take turns to save, so one may wait for another.

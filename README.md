@@ -54,20 +54,35 @@ differs. [legacy/roster_reader.py](legacy/roster_reader.py) describes the format
 beside it, and both run in a sandbox with no access to your files or the network.
 
 ## How sure it is
-**Proved,** once the input has been read:
-- Each booked quarter hour that's worked in the roster's weeks gets a Manila quarter hour to itself,
-  and no other is filled. Unless a decision says otherwise, that's the first in which the client's
-  clock shows the booked time. A shift that starts on a holiday isn't booked.
-- Every booked time that's skipped or repeated in those weeks is flagged, and no ordinary time is.
-- Every quarter hour in which the new roster gives an assistant two clients is found. A clash is
-  called new only if the old roster doesn't have it.
-- The command never exits with 0 while there's such a clash or an undecided time.
-- No other base week would need fewer replacements.
+**Proved,** for any input that's accepted. Each proof stops where its last sentence says.
+- **The input.** An assistant and client get just the shifts, holidays and decisions that the plan
+  gives them, and a clock table has just the changes that it lists. No assistant has two spellings.
+  The roster starts at Monday's midnight in Manila. Parsing the JSON, with its zones, offsets and
+  day names, is only tested, and so is that a valid plan is accepted.
+- **Exactly once.** Each booked quarter hour that's due in the roster's weeks gets a Manila quarter
+  hour to itself, and no other is filled. A shift that starts on a holiday isn't booked. An ordinary
+  time is worked once, whatever was decided about its date. A skipped or repeated one is worked as
+  the table of choices says, and until it's decided, not at all or the first time round. A decision
+  is refused just when two booked times would need one quarter hour. Turning these hours into the
+  file's text is checked on every run.
+- **The base week** is the most common, and the earliest of a tie, so no other would need fewer
+  replacements. That the file has this base is only tested.
+- **Flags and clashes.** Every booked time that's skipped or repeated in those weeks is flagged, and
+  no ordinary time is. Every quarter hour in which the new roster gives an assistant two clients is
+  found, and it counts as new just when the old roster doesn't have it. Each flag, decided or not,
+  and each of those clashes has a line in the report. The line's wording and the heading that it's
+  under are only tested.
+- **The outcome.** With exit code 0 or 1, the rosters were saved and the whole report was printed.
+  It's 1 just when there's such a clash or an undecided time. Nothing is saved if the input is
+  wrong. Which file each roster goes in, and the codes 2 and 3, are only tested.
 
 **Checked on every run:** the old reader sees exactly the intended hours in the new roster, or
 nothing is saved.
 
-**Only tested:** reading the input, when Manila's weeks start, which times a decision covers and
-which hours it picks, printing what was found, and all of the Python. One test compares a year in
-16 real zones with Python's zoneinfo. Another runs a year for 500 assistants with three clients
-each, which takes about 5 seconds.
+**Also only tested:** the report's list of hours that differ, that the command doesn't crash, and all
+of the Python.
+- Random agencies, with dates at the ends of the calendar and clocks that jump by up to two days, go
+  through the whole command. The roster, the report and the exit code have to match a plain model's.
+- A year in 16 real zones, with every kind of decision, is compared with Python's zoneinfo.
+- Saving is tried with kills, power cuts, a failing disk and two runs at once.
+- A year for 500 assistants with three clients each is run, which takes 5 to 10 seconds.
