@@ -41,7 +41,7 @@ spec fn WeeklyShift.starts_on(self, day: Int) -> Bool {
 }
 
 // The code and `starts_on` share that constant, so this ties it to the calendar.
-proof fn starts_on_its_weekday(shift: WeeklyShift, date: time.Date) {
+pub proof fn starts_on_its_weekday(shift: WeeklyShift, date: time.Date) {
   claim shift.starts_on(date.day_number()) == (date.weekday() == shift.weekday)
 }
 
