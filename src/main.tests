@@ -69,6 +69,21 @@ test "bad input exits with 2, and writes nothing" with scenarios {
   })
 }
 
+test "a clash can't hide behind a name that only looks the same" with scenarios {
+  twin = each("Maria Cruz\u{200b}", "Maria\u{a0}Cruz", "Maria  Cruz")
+  disguised = example_plan
+    .replace(`["Maria"`, "[\"Maria\", \"{twin}\"")
+    .replace(`"Maria", "client": "Acme"`, "\"{twin}\", \"client\": \"Acme\"")
+    .replace(`"Maria"`, `"Maria Cruz"`)
+  with_example(() => {
+    write_file("plan", disguised)
+    expect run_command("plan clocks out") == CommandResult {
+      exit_code: 2,
+      stderr: "coverage: plan: assistants[1]: {twin} is already listed\n",
+    }
+  })
+}
+
 test "a roster never overwrites an input" with scenarios {
   name = each("roster.txt", "old-roster.txt")
   (input, arguments) = each((example_plan, "{name} clocks ."), (example_clocks, "plan {name} ."))
