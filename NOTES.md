@@ -34,9 +34,9 @@
   flagged. That takes a clock that goes back by more than a day.
 - A decision that fits no flagged time does nothing, so one with the wrong date or kind of choice
   leaves the time flagged.
-- Two assistants, or two clients, can't have names that differ only in case, in spaces at either end
-  or in how an accent is encoded. Any other difference makes another name, even one that can't be
-  seen. Bookings and decisions have to spell a name as it's listed.
+- Two assistants, or two clients, can't have names that differ only in case, in invisible characters,
+  in spaces at either end, in the kind or number of spaces between words, or in how an accent is
+  encoded. A name can't be wholly invisible. Bookings and decisions have to spell it as it's listed.
 - A zone's changes have to be at least two days apart, so that no time occurs more than twice.
 - The weeks have to be within the years 2 to 9998, for the sake of Python's dates. Any other date
   may be in the years 0 to 9999.

@@ -58,8 +58,8 @@ beside it, and both run in a sandbox with no access to your files or the network
 - **The input.** An assistant and client get just the shifts, holidays and decisions that the plan
   gives them, and a clock table has just the changes that it lists. No two assistants' names differ
   only in case, outer spaces or how an accent is encoded. The roster starts at Monday's midnight in
-  Manila. Parsing the JSON, with its zones, offsets and day names, is only tested, and so is that a
-  valid plan is accepted.
+  Manila. Parsing the JSON, with its zones, offsets and day names, is only tested, and so are
+  accepting a valid plan and refusing names that differ only in inner spaces or invisible characters.
 - **Exactly once.** Each booked quarter hour that's due in the roster's weeks gets a Manila quarter
   hour to itself, and no other is filled. A shift that starts on a holiday isn't booked. An ordinary
   time is worked once, whatever was decided about its date. A skipped or repeated one is worked as

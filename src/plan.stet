@@ -15,7 +15,19 @@ pub data Plan { period: Period, duties: List<Duty> }
 type Name = Text where is_name(it), "must not be blank or have control characters"
 
 fn is_name(text: Str) -> Bool {
-  not unicode.trim(text).is_empty() and not text.chars.any(char => char.is_unsafe_to_print())
+  not visible_key(text).is_empty() and not text.chars.any(char => char.is_unsafe_to_print())
+}
+
+// Two names have the same key if they differ only in case, in invisible characters, in outer
+// spaces, in the kind or number of spaces between words, or in how an accent is encoded.
+fn visible_key(name: Str) -> Text {
+  var visible = ""
+  for char in unicode.name_key(name).chars {
+    if not unicode.is_default_ignorable(char) { visible.push_char(char) }
+  }
+
+  // An invisible character may have kept a letter apart from its accent.
+  unicode.nfc(unicode.words(visible).join(" "))
 }
 
 type ClockTime = time.TimeOfDay where quarters.of_day(it) is not none, "must be on a quarter hour"
@@ -67,9 +79,7 @@ fn plan_of(input: PlanInput, clocks: Map<Text, ClockTable>) -> Plan {
   claim if succeeds {
     every one in result.duties {
       every other in result.duties {
-        if unicode.name_key(one.assistant) == unicode.name_key(other.assistant) {
-          one.assistant == other.assistant
-        }
+        if is_same_name(one.assistant, other.assistant) { one.assistant == other.assistant }
       }
     }
   }
@@ -136,17 +146,20 @@ fn refuse(list: Str, index: Int, reason: Str) -> never {
   fail BadInput { message: "{list}[{index}]: {reason}" }
 }
 
+// The first half doesn't rely on `visible_key`, which the code calls too.
+spec fn is_same_name(one: Str, other: Str) -> Bool {
+  unicode.name_key(one) == unicode.name_key(other) or visible_key(one) == visible_key(other)
+}
+
 // One person under two spellings could be booked twice with no clash.
 fn check_distinct(list: Str, names: [Name]) {
   claim fails == any later in 0..names.size {
-    any earlier in 0..later {
-      unicode.name_key(names[earlier]) == unicode.name_key(names[later])
-    }
+    any earlier in 0..later { is_same_name(names[earlier], names[later]) }
   }
 
   var seen = Set<Text>()
   for index, name in names {
-    if not seen.add(unicode.name_key(name)) { refuse(list, index, "{name} is already listed") }
+    if not seen.add(visible_key(name)) { refuse(list, index, "{name} is already listed") }
   }
 }
 
