@@ -27,6 +27,22 @@ test "a change must be on a quarter hour, and in order" {
   }
 }
 
+test "a mistake in a zone is refused with the zone's name" {
+  (right, wrong, message) = each(
+    (`"offset": "-05:00", `, "", `"New York.offset": is needed`),
+    (`"-04:00"`, "-4", `"New York.changes[0].offset": must be a string`),
+    (
+      "00Z",
+      "00",
+      `"New York.changes[0].at": must be a date and time, such as 2026-01-02T03:04:05Z`,
+    ),
+    ("]}", `]}, "New York": {"offset": "-05:00"}`, `"New York": appears twice`),
+  )
+
+  text = zone_with(["2027-03-14T07:00:00Z"]).replace(right, wrong)
+  expect read_clocks(text) fails BadInput { message }
+}
+
 test "a zone that's listed twice, or a misspelled field, is refused" {
   expect read_clocks(`{"A": {"offset": "+01:00"}, "A": {"offset": "+02:00"}}`) fails BadInput { .. }
   expect read_clocks(`{"A": {"offset": "+01:00", "chnages": []}}`) fails BadInput { .. }
