@@ -31,7 +31,7 @@ data ChangeInput is Json { at: Moment, offset: UtcOffset }
 
 pub fn read_clocks(source: [u8]) -> Map<Text, ClockTable> {
   zones = json.decode_strict<Map<Text, ZoneInput>>(source) catch e {
-    fail BadInput { message: "{e}" }
+    fail BadInput { message: e.public_message() }
   }
 
   var clocks = Map<Text, ClockTable>()
