@@ -1,4 +1,5 @@
 // These tests run the real main on a simulated machine.
+import file_details
 import server/scenarios {
   CommandResult, check_concurrent, power_loss, read_file, run_command, set_disk_fault, write_file,
 }
@@ -94,8 +95,25 @@ test "a roster never overwrites an input" with scenarios {
   })
 }
 
+fn link(at: Path, to: Path) {
+  scenarios.main_host().edit_disk((edit disk) => {
+    with Fs, Disk, FileInfo, FileControl = edit disk {
+      file_details.make_symlink(to, at) catch e { panic("{e}") }
+    }
+  })
+}
+
 fn rosters_in(folder: Str) -> (Text?, Text?) {
   (read_file("{folder}/old-roster.txt"), read_file("{folder}/roster.txt"))
+}
+
+test "a roster that links to the other isn't saved over it" with scenarios {
+  with_example(() => {
+    write_file("old-roster.txt", "last week's")
+    link("roster.txt", to: "old-roster.txt")
+    expect run_command("plan clocks .").exit_code == 3
+    expect read_file("old-roster.txt") == "last week's"
+  })
 }
 
 test "two runs into one folder leave both rosters from the same run" with scenarios {
