@@ -116,6 +116,31 @@ test "a roster that links to the other isn't saved over it" with scenarios {
   })
 }
 
+type InFolder = nothing | file | link_to_other | link_to_spare
+
+fn put_in_folder(kind: InFolder, at: Path, other: Path) {
+  match kind {
+    :nothing => {}
+    :file => write_file(at.display(), "an earlier {at.display()}")
+    :link_to_other => link(at, to: other)
+    :link_to_spare => link(at, to: "spare")
+  }
+}
+
+test "whatever is in the folder, each name gets its own roster, or neither changes" with scenarios {
+  (as_old, as_new, has_spare) = (each(InFolder.all), each(InFolder.all), each(false, true))
+  with_example(() => {
+    _ = run_command("plan clocks fresh")
+    if has_spare { write_file("spare", "a spare") }
+    put_in_folder(as_old, "old-roster.txt", other: "roster.txt")
+    put_in_folder(as_new, "roster.txt", other: "old-roster.txt")
+
+    has_link = [as_old, as_new].any(kind => kind is :link_to_other | :link_to_spare)
+    expected = if has_link { (3, rosters_in(".")) } else { (1, rosters_in("fresh")) }
+    expect (run_command("plan clocks .").exit_code, rosters_in(".")) == expected
+  })
+}
+
 test "two runs into one folder leave both rosters from the same run" with scenarios {
   with_example(() => {
     write_file("other", example_plan.replace("14:00", "13:00"))
