@@ -42,4 +42,6 @@
   may be in the years 0 to 9999.
 - Unknown and repeated JSON fields are refused.
 - Each roster file is replaced whole, and roster.txt last. Neither may overwrite an input.
+- If either roster's name is a symbolic link, nothing is saved, and the command exits with 3. The
+  folder may be a link, and a link elsewhere may lead to a roster.
 - Runs into one folder take turns to save, so one may wait for another.

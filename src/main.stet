@@ -3,6 +3,7 @@
 // Writes the Manila roster for a plan, beside the one that the old writer would have written, and
 // reports clashes and times that need a decision.
 import cli
+import file_details
 import io
 import system
 import ./clock_file { BadInput, read_clocks }
@@ -40,6 +41,13 @@ fn refuse_to_overwrite_input(options: Options, output: Path) {
   }
 }
 
+// A save follows a link, so the two rosters could end up in one file.
+fn refuse_link(output: Path) {
+  if file_details.metadata(output, follow: false)?.kind == :link {
+    fail Failure.no_output("{output.display()} is a symbolic link, so nothing was saved")
+  }
+}
+
 // The roster in use is replaced last, so a run that fails to save leaves it as it was.
 fn save_rosters(options: Options, new_roster: Written, old_roster: Written) {
   folder = options.out.path()
@@ -47,6 +55,8 @@ fn save_rosters(options: Options, new_roster: Written, old_roster: Written) {
   new_path: Path = "{folder}/roster.txt"
   refuse_to_overwrite_input(options, old_path)
   refuse_to_overwrite_input(options, new_path)
+  refuse_link(old_path)
+  refuse_link(new_path)
 
   // Runs take turns, or the folder could end up with a roster from each.
   io.make_folders(folder)
