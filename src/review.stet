@@ -51,12 +51,25 @@ pub fn Review.of(plan: Plan, by_new: [Entry], by_old: [Entry]) -> Review {
     }
   }
 
+  // A clash that's said to be gone isn't in the new roster.
+  claim every first: Int, second: Int, slot: Int {
+    if is_listed(result.cleared, first, second, slot) {
+      not is_double_booked(by_new, first, second, slot)
+    }
+  }
+
   // It only needs attention if someone is double-booked, or a flagged time is undecided.
   claim if not result.is_all_clear() {
     (any first: Int, second: Int, slot: Int { is_double_booked(by_new, first, second, slot) })
       or any duty in plan.duties {
         any flag in find_flags(duty, plan.period) { flag.decision is none }
       }
+  }
+
+  // The report takes its names and dates from these, and only shows the flags of these duties.
+  claim result.period == plan.period and result.duties.size == plan.duties.size
+  claim every at, duty in result.duties {
+    duty.assistant == by_new[at].assistant and duty.client == by_new[at].client
   }
 
   claim result.flags.size == plan.duties.size
