@@ -73,9 +73,10 @@ beside it, and both run in a sandbox with no access to your files or the network
   found, and it counts as new just when the old roster doesn't have it. Each flag, decided or not,
   and each of those clashes has a line in the report. The line's wording and the heading that it's
   under are only tested.
-- **The outcome.** With exit code 0 or 1, the rosters were saved and the whole report was printed.
-  It's 1 just when there's such a clash or an undecided time. Nothing is saved if the input is
-  wrong. Which file each roster goes in, and the codes 2 and 3, are only tested.
+- **The outcome.** If a run exits with 0 or 1, each roster was saved to its file, the new one last,
+  and the whole report was printed. It's 1 just when there's such a clash or an undecided time. No
+  roster is changed or removed if the input is refused. The files' names, and which failures count
+  as 2 and which as 3, are only tested.
 
 **Checked on every run:** the old reader sees exactly the intended hours in the new roster, or
 nothing is saved.

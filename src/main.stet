@@ -22,6 +22,9 @@ data Options {
 
 Options is cli.Cli { plan as "PLAN", clocks as "CLOCKS", out as "OUT" }
 
+fn Options.old_path(self) -> Path { "{@out.path()}/old-roster.txt" }
+fn Options.new_path(self) -> Path { "{@out.path()}/roster.txt" }
+
 type Failure = bad_input(Text) | no_output(Text)
 
 fn load_plan(options: Options) -> Plan {
@@ -50,9 +53,21 @@ fn refuse_link(output: Path) {
 
 // The roster in use is replaced last, so a run that fails to save leaves it as it was.
 fn save_rosters(options: Options, new_roster: Written, old_roster: Written) {
+  claim never uses files except [files.read, io.make_folders, io.lock, io.save]
+
+  // If this returns, each roster's text is in its own file.
+  claim if succeeds {
+    io.save.calls.size == 2
+      and (any io.save(path, saved, _) returned _ {
+        path == options.old_path() and saved == old_roster.text.bytes
+      })
+      and last io.save(path, saved, _) returned _
+      and path == options.new_path()
+      and saved == new_roster.text.bytes
+  }
+
   folder = options.out.path()
-  old_path: Path = "{folder}/old-roster.txt"
-  new_path: Path = "{folder}/roster.txt"
+  (old_path, new_path) = (options.old_path(), options.new_path())
   refuse_to_overwrite_input(options, old_path)
   refuse_to_overwrite_input(options, new_path)
   refuse_link(old_path)
@@ -68,7 +83,7 @@ fn save_rosters(options: Options, new_roster: Written, old_roster: Written) {
 fn run(options: Options) -> u8 {
   // The only new roster that's saved is one that passed the old reader's check.
   claim before save_rosters(_, saved, _) { writers.write_new(_) returned saved }
-  claim never uses io.save except [save_rosters]
+  claim never uses files except [files.read, save_rosters]
 
   // The command never exits with 0 if its roster has an assistant with two clients at once.
   claim if succeeds and result == 0 {
@@ -130,6 +145,12 @@ fn report_error(exit_code: u8, message: Str) -> u8 {
 }
 
 fn main() -> u8 {
+  // A run that fails never exits with 0 or 1.
+  claim every run(_) returned exit_code { result == exit_code }
+  claim if run failed Failure.bad_input(_) { result == 2 }
+  claim if run failed Failure.no_output(_) { result == 3 }
+  claim after cli.read<Options>(_, _, _, _, _) returned options { run(options) called }
+
   options = cli.read<Options>("coverage") catch e { return cli.report(e) }
   run(options) catch failure {
     match failure {
