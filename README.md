@@ -63,9 +63,9 @@ beside it, and both run in a sandbox with no access to your files or the network
 - **Exactly once.** Each booked quarter hour that's due in the roster's weeks gets a Manila quarter
   hour to itself, and no other is filled. A shift that starts on a holiday isn't booked. An ordinary
   time is worked once, whatever was decided about its date. A skipped or repeated one is worked as
-  the table of choices says, and until it's decided, not at all or the first time round. A decision
-  is refused just when two booked times would need one quarter hour. Turning these hours into the
-  file's text is checked on every run.
+  the table of choices says, and until it's decided, not at all or the first time round. Once the
+  plan is read, a decision is refused just when two booked times would need one of this roster's
+  quarter hours. Turning these hours into the file's text is checked on every run.
 - **The base week** is the most common, and the earliest of a tie, so no other would need fewer
   replacements. That the file has this base is only tested.
 - **Flags and clashes.** Every booked time that's skipped or repeated in those weeks is flagged, and

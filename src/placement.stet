@@ -137,6 +137,18 @@ fn assign_slots(duty: Duty, period: Period) -> List<LocalTime?> {
   sources
 }
 
+pub spec fn needs_slot_twice(duty: Duty, period: Period) -> Bool {
+  any slot in 0..period.slots() {
+    any one: LocalTime, other: LocalTime {
+      one != other
+        and duty.is_booked(one)
+        and is_due_at(duty, one, period.start() + slot)
+        and duty.is_booked(other)
+        and is_due_at(duty, other, period.start() + slot)
+    }
+  }
+}
+
 pub fn place(duty: Duty, period: Period) -> Coverage {
   // The assistant is at work just when a booked time is due.
   claim if succeeds {
@@ -148,15 +160,7 @@ pub fn place(duty: Duty, period: Period) -> Coverage {
   }
 
   // It's refused if two booked times are due in one slot, and only then.
-  claim fails == any slot in 0..period.slots() {
-    any one: LocalTime, other: LocalTime {
-      one != other
-        and duty.is_booked(one)
-        and is_due_at(duty, one, period.start() + slot)
-        and duty.is_booked(other)
-        and is_due_at(duty, other, period.start() + slot)
-    }
-  }
+  claim fails == needs_slot_twice(duty, period)
 
   // Whatever was decided, a client has their assistant at every booked time that occurs just once.
   claim if succeeds {

@@ -3,7 +3,7 @@ import time
 import ./duty { Duty }
 import ./old_system { FixedDuty, FixedHours, OldSystem, ReadDuty }
 import ./period { Period }
-import ./placement { Collision, Coverage, place }
+import ./placement { Collision, Coverage, needs_slot_twice, place }
 import ./plan { Plan }
 import ./quarters { minutes_each, per_day }
 import ./roster { Entry, Roster }
@@ -23,6 +23,9 @@ pub fn write_new(plan: Plan) -> Written {
   claim if succeeds { OldSystem.read_roster(text: result.text) returned _ }
   claim if succeeds { read_back(_, plan.period) returned result }
 
+  // A decision is only blamed if its duty can't be placed.
+  claim if fails BadDecision(_) { has_collision(plan) }
+
   roster = Roster { period: plan.period, entries: placed_entries(plan) }
   written = read_back(roster.text(), plan.period)
   if written.entries != roster.entries {
@@ -40,8 +43,13 @@ pub spec fn holds_placed_hours(entries: [Entry], plan: Plan) -> Bool {
   }
 }
 
+spec fn has_collision(plan: Plan) -> Bool {
+  any duty in plan.duties { needs_slot_twice(duty, plan.period) }
+}
+
 fn placed_entries(plan: Plan) -> List<Entry> {
   claim if succeeds { holds_placed_hours(result, plan) }
+  claim fails == has_collision(plan)
 
   var entries = List<Entry>()
   for duty in plan.duties {
