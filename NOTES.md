@@ -8,9 +8,20 @@
 - **What goes in the roster while a flagged time is undecided?** A repeated time is booked at its
   first occurrence, and a skipped time isn't booked. The command exits with 1 until it's decided.
 - **Which fixed difference did the old writer use?** The first offset in the client's clock table,
-  unless the plan gives the client an `old_offset`.
-- **How far ahead can a clock table be trusted?** Its last offset holds forever. Nothing can tell
-  that a table is missing next year's changes.
+  unless the plan gives the client an `old_offset`. So adding an earlier season to a table can turn a
+  new clash into one that both rosters have. The alternative is to require `old_offset`.
+- **How far ahead can a clock table be trusted?** Its last offset holds forever, so a roster for
+  2028 from 2027's tables has wrong hours, and may exit with 0. The alternative is to have each table
+  say which dates it covers, and to refuse weeks outside them.
+- **Are names with look-alike letters one person?** Maria with a Cyrillic a is another assistant, so
+  if both are listed, no clash between them is found. The alternatives are staff numbers, or to allow
+  only one alphabet.
+- **Can a client's clock go back by more than a day?** Such a table is accepted. One date can then
+  have both skipped and repeated times, and only one kind can be decided, so the other stays flagged.
+  No real zone has done it. The alternatives are to refuse the table, or to take a decision of each kind.
+- **How long can a roster be?** Any number of weeks that fits the calendar is accepted, at 3 to 7 KB
+  of memory a week for each assistant and client who have a booking. So a mistyped `weeks` can use up
+  the machine's memory. The alternative is a limit, such as ten years.
 
 ## Rules that must always hold
 1. Every booked quarter hour appears exactly once, even across midnight or the week's end, and
@@ -29,9 +40,9 @@
 - Clashes are listed for each pair of clients. A clash that moves is split, quarter hour by quarter
   hour, into what's new, what both rosters have and what only the old one has.
 - A decision is refused if it moves a skipped time onto hours that the assistant already works for
-  that client, since one of the two would be lost. So is a second decision for the same date.
-- A date with both skipped and repeated times can only have one kind decided, so the other stays
-  flagged. That takes a clock that goes back by more than a day.
+  that client, since one of the two would be lost. Only the roster that has those hours refuses it,
+  so after changing a decision at the border of two rosters, write both again.
+- A second decision for the same assistant, client and date is refused.
 - A decision that fits no flagged time does nothing, so one with the wrong date or kind of choice
   leaves the time flagged.
 - Two assistants, or two clients, can't have names that differ only in case, in invisible characters,

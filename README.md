@@ -25,6 +25,9 @@ That saves rosters/roster.txt, saves the old writer's version as rosters/old-ros
 | 2 | The input is wrong, and nothing is saved. |
 | 3 | A roster or the report couldn't be written, or the old reader's check failed. |
 
+It also exits with 2 if its Python is missing from out/, and with 101 or 102 if the Python stops or
+memory runs out.
+
 ## Input
 All times and offsets are in whole quarter hours.
 
@@ -78,13 +81,13 @@ beside it, and both run in a sandbox with no access to your files or the network
   roster is changed or removed if the input is refused. The files' names, and which failures count
   as 2 and which as 3, are only tested.
 
-**Checked on every run:** the old reader sees exactly the intended hours in the new roster, or
-nothing is saved.
+**Checked on every run:** the old reader sees exactly the intended hours in the new roster, and the
+same assistants and clients in the old one, or nothing is saved.
 
-**Also only tested:** the report's list of hours that differ, that the command doesn't crash, and all
-of the Python.
+**Also only tested:** the report's lists of hours that differ and of clashes only in the old roster,
+that the command doesn't crash, what the old writer is given, and all of the Python.
 - Random agencies, with dates at the ends of the calendar and clocks that jump by up to two days, go
   through the whole command. The roster, the report and the exit code have to match a plain model's.
 - A year in 16 real zones, with every kind of decision, is compared with Python's zoneinfo.
-- Saving is tried with kills, power cuts, a failing disk and two runs at once.
+- Saving is tried with kills, power cuts, a failing disk, links and two runs at once.
 - A year for 500 assistants with three clients each is run, which takes 5 to 10 seconds.
