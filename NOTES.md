@@ -19,7 +19,7 @@
 - **Can a client's clock go back by more than a day?** Such a table is accepted. One date can then
   have both skipped and repeated times, and only one kind can be decided, so the other stays flagged.
   No real zone has done it. The alternatives are to refuse the table, or to take a decision of each kind.
-- **How long can a roster be?** Any number of weeks that fits the calendar is accepted, at 3 to 7 KB
+- **How long can a roster be?** Any number of weeks that fits the calendar is accepted, at several KB
   of memory a week for each assistant and client who have a booking. So a mistyped `weeks` can use up
   the machine's memory. The alternative is a limit, such as ten years.
 
