@@ -1,24 +1,9 @@
 # Notes
 
 ## Open questions about the spec
-- **What is the agency's real roster format?** The spec gives none, so the old writer and reader
-  define one. If there's an existing reader, `legacy/` and `Roster.text` have to follow it.
-- **Does a holiday cancel a shift, or the hours on that date?** It cancels every shift that starts on
-  that date by the client's clock, including its hours after midnight, and no other.
-- **What goes in the roster while a flagged time is undecided?** A repeated time is booked at its
-  first occurrence, and a skipped time isn't booked. The command exits with 1 until it's decided.
-- **Which fixed difference did the old writer use?** The first offset in the client's clock table,
-  unless the plan gives the client an `old_offset`. So adding an earlier season to a table can turn a
-  new clash into one that both rosters have. The alternative is to require `old_offset`.
 - **How far ahead can a clock table be trusted?** Its last offset holds forever, so a roster for
   2028 from 2027's tables has wrong hours, and may exit with 0. The alternative is to have each table
   say which dates it covers, and to refuse weeks outside them.
-- **Are names with look-alike letters one person?** Maria with a Cyrillic a is another assistant, so
-  if both are listed, no clash between them is found. The alternatives are staff numbers, or to allow
-  only one alphabet.
-- **Can a client's clock go back by more than a day?** Such a table is accepted. One date can then
-  have both skipped and repeated times, and only one kind can be decided, so the other stays flagged.
-  No real zone has done it. The alternatives are to refuse the table, or to take a decision of each kind.
 - **How long can a roster be?** Any number of weeks that fits the calendar is accepted, at several KB
   of memory a week for each assistant and client who have a booking. So a mistyped `weeks` can use up
   the machine's memory. The alternative is a limit, such as ten years.
@@ -32,6 +17,12 @@
 5. A clash is called new only if the old writer's roster didn't have it.
 
 ## Other rules
+- The roster's format is the one that the old writer and reader in `legacy/` define.
+- A holiday cancels every shift that starts on that date by the client's clock, including its hours
+  after midnight, and no other.
+- While it's undecided, a repeated time is booked at its first occurrence, and a skipped time isn't
+  booked. The command exits with 1 until it's decided.
+- `old_offset` is optional. Without it, the old writer uses the first offset in the client's table.
 - The base week is the most common one, and the earliest of those that tie.
 - A roster holds the part of a shift that's inside its weeks. The rest belongs to the roster before
   or after it, and a skipped or repeated time at their border is flagged in both.
@@ -42,12 +33,15 @@
 - A decision is refused if it moves a skipped time onto hours that the assistant already works for
   that client, since one of the two would be lost. Only the roster that has those hours refuses it,
   so after changing a decision at the border of two rosters, write both again.
-- A second decision for the same assistant, client and date is refused.
+- A second decision for the same assistant, client and date is refused, even of the other kind. So
+  if a clock goes back by more than a day, and a date has both skipped and repeated times, one kind
+  stays flagged.
 - A decision that fits no flagged time does nothing, so one with the wrong date or kind of choice
   leaves the time flagged.
 - Two assistants, or two clients, can't have names that differ only in case, in invisible characters,
   in spaces at either end, in the kind or number of spaces between words, or in how an accent is
   encoded. A name can't be wholly invisible. Bookings and decisions have to spell it as it's listed.
+- Names with look-alike letters, such as a Latin and a Cyrillic a, are different people.
 - A zone's changes have to be at least two days apart, so that no time occurs more than twice.
 - The weeks have to be within the years 2 to 9998, for the sake of Python's dates. Any other date
   may be in the years 0 to 9999.

@@ -56,6 +56,13 @@ Each assistant and client have a base week of 672 bits, and a dated replacement 
 differs. [legacy/roster_reader.py](legacy/roster_reader.py) describes the format. The old writer is
 beside it, and both run in a sandbox with no access to your files or the network.
 
+## Limits
+- **Set `old_offset` before changing a table's first offset,** as when you add an earlier season or
+  drop a past one. Otherwise the old writer's roster moves with it, and a new clash can be listed as
+  one that both rosters have.
+- **Look-alike letters can hide a clash.** Maria with a Cyrillic a is another assistant, so if both
+  are listed, no clash between them is found.
+
 ## How sure it is
 **Proved,** for any input that's accepted. Each proof stops where its last sentence says.
 - **The input.** An assistant and client get just the shifts, holidays and decisions that the plan
