@@ -42,6 +42,8 @@
   in spaces at either end, in the kind or number of spaces between words, or in how an accent is
   encoded. A name can't be wholly invisible. Bookings and decisions have to spell it as it's listed.
 - Names with look-alike letters, such as a Latin and a Cyrillic a, are different people.
+- A table's `offset` is the one before its first listed change, wherever `covers` starts. Changes
+  that are listed outside `covers` apply like any other.
 - A zone's changes have to be at least two days apart, so that no time occurs more than twice.
 - The weeks have to be within the years 2 to 9998, for the sake of Python's dates. Any other date
   may be in the years 0 to 9999.

@@ -33,6 +33,9 @@ All times and offsets are in whole quarter hours.
 
 **The clock tables,** as in [example/clocks.json](example/clocks.json), give each zone its first
 `offset` from UTC, and its `changes` in order: the moment `at` which each happens, and the new `offset`.
+Every table, even one that nobody uses, also says what it's good for, with `until` later than `from`:
+
+    "covers": {"from": "2027-01-01T00:00:00-05:00", "until": "2028-01-01T00:00:00-05:00"}
 
 **The plan,** as in [example/plan.json](example/plan.json), has:
 - `first_week`, a Monday in Manila, and the number of `weeks`.

@@ -3,22 +3,33 @@ import ./quarters { Instant, LocalTime, Offset, per_day }
 
 pub data Change { at: Instant, offset: Offset }
 
+// What a table is good for: the instants from `from` up to but not including `until`.
+pub data Covers { from: Instant, until: Instant } where from < until
+
 // An offset is under a day, so with changes this far apart no local time occurs more than twice.
 const min_change_gap = 2 * per_day
 
-pub type ClockTable { pub readonly first_offset: Offset, pub readonly changes: List<Change> = [] }
+pub type ClockTable {
+  pub readonly first_offset: Offset,
+  pub readonly covers: Covers,
+  pub readonly changes: List<Change> = [],
+}
   claim every later in 0..@changes.size {
     every earlier in 0..later { @changes[earlier].at + min_change_gap <= @changes[later].at }
   }
 
 pub data ChangeTooSoon {}
 
-pub fn ClockTable.new(first_offset: Offset) -> ClockTable { ClockTable { first_offset } }
+pub fn ClockTable.new(first_offset: Offset, covers: Covers) -> ClockTable {
+  ClockTable { first_offset, covers }
+}
 
 pub fn ClockTable.add(edit self, change: Change) {
   claim fails == ((old @changes).last() is some(last) and change.at < last.at + min_change_gap)
   claim if succeeds {
-    @changes == old @changes + [change] and @first_offset == old @first_offset
+    @changes == old @changes + [change]
+      and @first_offset == old @first_offset
+      and @covers == old @covers
   }
 
   if @changes.last() is some(last) and change.at < last.at + min_change_gap {

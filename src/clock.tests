@@ -1,6 +1,8 @@
+const covers = Covers { from: 0, until: 3000 }
+
 // Goes forward an hour at instant 1000, and back at 2000.
 fn summer_time() -> ClockTable {
-  var clock = ClockTable.new(-20)
+  var clock = ClockTable.new(-20, covers)
   clock.add(Change { at: 1000, offset: -16 })
   clock.add(Change { at: 2000, offset: -20 })
   clock
@@ -25,11 +27,11 @@ test "the hour that the clock goes back over is repeated" {
 test "the first and last offsets hold outside the table" {
   expect summer_time().find(-1_000_000) == :once(-999_980)
   expect summer_time().find(1_000_000) == :once(1_000_020)
-  expect ClockTable.new(23).find(100) == :once(77)
+  expect ClockTable.new(23, covers).find(100) == :once(77)
 }
 
 test "a whole day can be skipped, as Samoa's was" {
-  var clock = ClockTable.new(-40)
+  var clock = ClockTable.new(-40, covers)
   clock.add(Change { at: 1000, offset: 56 })
   expect clock.find(959) == :once(999) and clock.find(1056) == :once(1000)
   expect clock.find(each(960..1056)) is :skipped(_, _)

@@ -1,8 +1,8 @@
 // Reads the JSON file of clock change tables, which has one for each zone.
 import json { Json }
 import time
-import ./clock { Change, ClockTable }
-import ./quarters { Offset }
+import ./clock { Change, ClockTable, Covers }
+import ./quarters { Instant, Offset }
 
 // A mistake in an input file. The message says where it is.
 pub data BadInput { message: Text }
@@ -26,7 +26,8 @@ pub UtcOffset is FromText {
   }
 }
 
-data ZoneInput is Json { offset: UtcOffset, changes: List<ChangeInput> = [] }
+data ZoneInput is Json { offset: UtcOffset, covers: CoversInput, changes: List<ChangeInput> = [] }
+data CoversInput is Json { from: Moment, until: Moment }
 data ChangeInput is Json { at: Moment, offset: UtcOffset }
 
 pub fn read_clocks(source: [u8]) -> Map<Text, ClockTable> {
@@ -50,15 +51,30 @@ fn table_of(name: Str, zone: ZoneInput) -> ClockTable {
       }
   }
 
-  var clock = ClockTable.new(zone.offset.quarters)
+  // It covers just what the zone says that it does.
+  claim if succeeds {
+    result.covers.from * 900_000_000 == zone.covers.from.micros()
+      and result.covers.until * 900_000_000 == zone.covers.until.micros()
+  }
+
+  from = instant_at("{name}.covers.from", zone.covers.from)
+  until = instant_at("{name}.covers.until", zone.covers.until)
+  if until <= from {
+    fail BadInput { message: "{name}.covers: until must be later than from" }
+  }
+
+  var clock = ClockTable.new(zone.offset.quarters, Covers { from, until })
   for index, change in zone.changes {
     place = "{name}.changes[{index}]"
-    at = quarters.instant_of(change.at)
-      else fail BadInput { message: "{place}: must be on a quarter hour" }
+    at = instant_at(place, change.at)
     clock.add(Change { at, offset: change.offset.quarters }) catch _ {
       fail BadInput { message: "{place}: must be at least two days after the change before it" }
     }
   }
 
   clock
+}
+
+fn instant_at(place: Str, moment: Moment) -> Instant {
+  quarters.instant_of(moment) else fail BadInput { message: "{place}: must be on a quarter hour" }
 }

@@ -1,6 +1,9 @@
+const covers_2027: Str =
+  `"covers": {"from": "2027-01-01T00:00:00-05:00", "until": "2028-01-01T00:00:00-05:00"}, `
+
 fn zone_with(changes: [Str]) -> Text {
   rows = changes.map(at => `{"offset": "-04:00", "at": "` + at + `"}`)
-  `{"New York": {"offset": "-05:00", "changes": [` + rows.join(",") + "]}}"
+  `{"New York": {"offset": "-05:00", ` + covers_2027 + `"changes": [` + rows.join(",") + "]}}"
 }
 
 test "a change's time may be written in UTC or by the local clock" {
@@ -36,7 +39,7 @@ test "a mistake in a zone is refused with the zone's name" {
       "00",
       `"New York.changes[0].at": must be a date and time, such as 2026-01-02T03:04:05Z`,
     ),
-    ("]}", `]}, "New York": {"offset": "-05:00"}`, `"New York": appears twice`),
+    ("]}", `]}, "New York": {` + covers_2027 + `"offset": "-05:00"}`, `"New York": appears twice`),
   )
 
   text = zone_with(["2027-03-14T07:00:00Z"]).replace(right, wrong)
@@ -44,6 +47,35 @@ test "a mistake in a zone is refused with the zone's name" {
 }
 
 test "a zone that's listed twice, or a misspelled field, is refused" {
-  expect read_clocks(`{"A": {"offset": "+01:00"}, "A": {"offset": "+02:00"}}`) fails BadInput { .. }
-  expect read_clocks(`{"A": {"offset": "+01:00", "chnages": []}}`) fails BadInput { .. }
+  rest = each(`}, "A": {` + covers_2027 + `"offset": "+02:00"`, `, "chnages": []`)
+  text = `{"A": {` + covers_2027 + `"offset": "+01:00"` + rest + "}}"
+  expect read_clocks(text) fails BadInput { .. }
+}
+
+test "a table covers what it says, and keeps a change that's outside that" {
+  clock = read_clocks(zone_with(["2026-03-08T07:00:00Z"]))["New York"]
+  from = quarters.midnight(time.Date { year: 2027, month: 1, day: 1 }) + 5 * 4
+  expect clock.covers == Covers { from, until: from + 365 * 96 }
+  expect clock.changes.size == 1
+}
+
+test "a table without a valid covers is refused by name, even if it has no changes" {
+  (from, until) = ("2027-01-01T00:00:00-05:00", "2028-01-01T00:00:00-05:00")
+  (right, wrong, message) = each(
+    (covers_2027, "", `"New York.covers": is needed`),
+    (covers_2027, `"covers": null, `, `"New York.covers": is null`),
+    (`"from": "2027-01-01T00:00:00-05:00", `, "", `"New York.covers.from": is needed`),
+    (`, "until": "2028-01-01T00:00:00-05:00"`, "", `"New York.covers.until": is needed`),
+    (
+      until,
+      "2028-01-01",
+      `"New York.covers.until": must be a date and time, such as 2026-01-02T03:04:05Z`,
+    ),
+    (from, "2027-01-01T00:05:00Z", "New York.covers.from: must be on a quarter hour"),
+    (until, "2027-12-31T23:59:59Z", "New York.covers.until: must be on a quarter hour"),
+    (until, "2027-01-01T05:00:00Z", "New York.covers: until must be later than from"),
+    (until, "2027-01-01T04:45:00Z", "New York.covers: until must be later than from"),
+  )
+
+  expect read_clocks(zone_with([]).replace(right, wrong)) fails BadInput { message }
 }

@@ -1,4 +1,5 @@
 import time
+import ./examples { all_2027 }
 
 const sunday = time.Date { year: 2027, month: 3, day: 7 }
 
@@ -6,7 +7,7 @@ fn sunday_nights() -> Duty {
   Duty {
     assistant: "Maria",
     client: "Acme",
-    clock: ClockTable.new(0),
+    clock: ClockTable.new(0, all_2027),
     old_offset: 0,
     shifts: [WeeklyShift { weekday: 7, start: 22 * 4, length: 8 * 4 }],
   }

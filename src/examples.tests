@@ -1,6 +1,6 @@
 // Duties and weeks that several modules' tests use.
 import time
-import ./clock { Change, ClockTable }
+import ./clock { Change, ClockTable, Covers }
 import ./duty { Choice, Duty, WeeklyShift }
 import ./period { Period }
 import ./quarters
@@ -9,8 +9,13 @@ pub fn date(month: Int, day: Int) -> time.Date {
   time.Date.of(2027, month, day) else panic("a date")
 }
 
+pub const all_2027 = Covers {
+  from: quarters.midnight(date(1, 1)),
+  until: quarters.midnight(date(12, 31)) + 96,
+}
+
 fn new_york() -> ClockTable {
-  var clock = ClockTable.new(-5 * 4)
+  var clock = ClockTable.new(-5 * 4, all_2027)
   clock.add(Change { at: quarters.midnight(date(3, 14)) + 7 * 4, offset: -4 * 4 })
   clock.add(Change { at: quarters.midnight(date(11, 7)) + 6 * 4, offset: -5 * 4 })
   clock

@@ -1,6 +1,6 @@
 import time
 import ./clock { Change, ClockTable }
-import ./examples { autumn_week, date, spring_week, sundays }
+import ./examples { all_2027, autumn_week, date, spring_week, sundays }
 
 fn hour_of_flags(day: time.Date, hour: Int, anomaly: Anomaly, decision: Choice?) -> List<Flag> {
   List.filled_by(4, at => Flag { local: quarters.midnight(day) + hour * 4 + at, anomaly, decision })
@@ -28,7 +28,7 @@ test "times that aren't booked, or aren't in the period, aren't flagged" {
 
 test "a change at the very end of a Manila week is flagged in both weeks" {
   var duty = sundays(15, 2)
-  duty.clock = ClockTable.new(0)
+  duty.clock = ClockTable.new(0, all_2027)
   (offset, hour, anomaly) = each((4, 16, Anomaly.skipped), (-4, 15, Anomaly.repeated))
   duty.clock.add(Change { at: spring_week.end(), offset })
   expect find_flags(duty, Period.new(date(3, each(8, 15)), 1))

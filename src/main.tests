@@ -188,7 +188,10 @@ test "a full disk exits with 3, and keeps the last roster" with scenarios {
 test "a date at either end of the calendar does nothing to this year's rosters" with scenarios {
   day = each("0000-01-01", "0000-12-31", "0001-01-01", "9999-12-31")
   decision = `{"assistant": "Paolo", "client": "Coral", "choice": "both", "date": "` + day + `"}`
-  zone = `{"offset": "+01:00", "changes": [{"offset": "+02:00", "at": "` + day + `T00:00:00Z"}]}`
+  zone = `{"covers": {"from": "0000-01-01T00:00:00+23:45", "until": "9999-12-31T23:45:00-23:45"}, `
+    + `"offset": "+01:00", "changes": [{"offset": "+02:00", "at": "`
+    + day
+    + `T00:00:00Z"}]}`
   with_example(() => {
     (path, text) = each(
       ("plan", example_plan.replace(`"holidays": [`, `"holidays": ["` + day + `", `)),

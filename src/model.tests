@@ -2,8 +2,8 @@
 // code with the real one. Times count quarter hours since 1970 began, and dates count days.
 import time
 
-// Each change is an instant and an offset.
-pub data Zone { offset: Int, changes: List<(Int, Int)> }
+// `from` and `until` are what the table covers. Each change is an instant and an offset.
+pub data Zone { offset: Int, from: Int, until: Int, changes: List<(Int, Int)> }
 pub data Client { name: Text, zone: Zone, holidays: List<Int>, old_offset: Int? }
 pub data Booking { weekdays: List<Int>, from: Int, to: Int }
 
@@ -21,6 +21,7 @@ pub fn date_of(day: Int) -> time.Date { time.Date.from_day_number(day) }
 pub fn clock_text(count: Int) -> Text { "{(count / 4).zero_pad(2)}:{(count % 4 * 15).zero_pad(2)}" }
 
 pub fn Agency.start(self) -> Int { @first_day * 96 - 32 }
+pub fn Agency.end(self) -> Int { @start() + @weeks * 672 }
 fn Agency.has(self, instant: Int) -> Bool { 0 <= instant - @start() < @weeks * 672 }
 
 pub fn Zone.offset_at(self, instant: Int) -> Int {

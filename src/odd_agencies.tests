@@ -41,7 +41,9 @@ fn draw_zone(edit rng: Rng, agency: Agency) -> Zone {
 
   if rng.below(4) == 0 { instants.push(last_date * 96 + 95) }
 
-  var zone = Zone { offset, changes: [] }
+  from = pick(edit rng, [agency.start(), agency.start() - rng.below(300), first_date * 96])
+  until = pick(edit rng, [agency.end(), agency.end() + rng.below(300), last_date * 96 + 95])
+  var zone = Zone { offset, from, until, changes: [] }
   for instant in instants {
     offset = draw_offset(edit rng, offset)
     zone.changes.push((instant, offset))
@@ -104,6 +106,10 @@ fn offset_text(offset: Int) -> Text {
   json.quote("{if offset < 0 { "-" } else { "+" }}{clock_text(offset.abs())}")
 }
 
+fn moment_text(at: Int) -> Text {
+  json.quote("{date_of(at.floor_div(96))}T{clock_text(at.floor_mod(96))}:00Z")
+}
+
 fn clients_of(agency: Agency) -> List<Client> {
   Map.of(agency.pairs, pair => (pair.client.name, pair.client)).values()
 }
@@ -111,13 +117,14 @@ fn clients_of(agency: Agency) -> List<Client> {
 // Each client has a zone of the same name.
 pub fn clocks_file(agency: Agency) -> Text {
   zones = clients_of(agency).map(client => {
-    changes = client.zone.changes.map(((at, offset)) => {
-      moment = "{date_of(at.floor_div(96))}T{clock_text(at.floor_mod(96))}:00Z"
-      "\{\"at\": \"{moment}\", \"offset\": {offset_text(offset)}}"
+    zone = client.zone
+    covers = "\{\"from\": {moment_text(zone.from)}, \"until\": {moment_text(zone.until)}}"
+    changes = zone.changes.map(((at, offset)) => {
+      "\{\"at\": {moment_text(at)}, \"offset\": {offset_text(offset)}}"
     })
 
     "{json.quote(client.name)}: "
-      + "\{\"offset\": {offset_text(client.zone.offset)}, \"changes\": {list(changes)}}"
+      + "\{\"offset\": {offset_text(zone.offset)}, \"covers\": {covers}, \"changes\": {list(changes)}}"
   })
 
   "\{{zones.join(", ")}}"

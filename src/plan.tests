@@ -1,5 +1,5 @@
 import random { Rng }
-import ./examples { date }
+import ./examples { all_2027, date }
 import ./report { report }
 import ./review { Review }
 import ./writers { write_new, write_old }
@@ -26,14 +26,14 @@ const sample = """
   """
 
 fn read(text: Str) -> Plan {
-  read_plan(text, Map.of_pairs([("East", ClockTable.new(-20))]))
+  read_plan(text, Map.of_pairs([("East", ClockTable.new(-20, all_2027))]))
 }
 
 test "bookings are gathered into a duty for each assistant and client" {
   maria = Duty {
     assistant: "Maria",
     client: "Acme",
-    clock: ClockTable.new(-20),
+    clock: ClockTable.new(-20, all_2027),
     old_offset: -20,
     shifts: [
       WeeklyShift { weekday: 1, start: 88, length: 33 },
@@ -47,7 +47,7 @@ test "bookings are gathered into a duty for each assistant and client" {
   jose = Duty {
     assistant: "José",
     client: "Brill",
-    clock: ClockTable.new(-20),
+    clock: ClockTable.new(-20, all_2027),
     old_offset: -16,
     shifts: [WeeklyShift { weekday: 2, start: 36, length: 96 }],
   }

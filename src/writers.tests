@@ -1,6 +1,6 @@
 import ./clock { ClockTable }
 import ./duty { WeeklyShift }
-import ./examples { date, spring_week, sundays }
+import ./examples { all_2027, date, spring_week, sundays }
 import ./old_system { Shift, Unreadable }
 import ./quarters { Offset }
 
@@ -14,7 +14,7 @@ test "where a clock never changes, the two writers agree" (
   duty = Duty {
     assistant: "Maria",
     client: "Acme",
-    clock: ClockTable.new(offset),
+    clock: ClockTable.new(offset, all_2027),
     old_offset: offset,
     shifts,
     holidays: Set.of(holidays.map(day => Int(date(3, day).day_number()))),

@@ -23,8 +23,14 @@ plan = {
     ],
 }
 Path("plan.json").write_text(json.dumps(plan))
-clocks = Path(__file__).resolve().parent.parent / "example" / "clocks.json"
-run = subprocess.run([os.environ["PROGRAM"], "plan.json", clocks, "out"], capture_output=True, text=True)
+
+# The last week runs into 2028, past the example's tables. None of their clocks changes in January.
+clocks = json.loads((Path(__file__).resolve().parent.parent / "example" / "clocks.json").read_text())
+for table in clocks.values():
+    table["covers"]["until"] = "2028-02-01T00:00:00Z"
+Path("clocks.json").write_text(json.dumps(clocks))
+
+run = subprocess.run([os.environ["PROGRAM"], "plan.json", "clocks.json", "out"], capture_output=True, text=True)
 
 assert (run.returncode, run.stderr) == (1, ""), run.stderr
 assert run.stdout.count("780:00 hours, and 780:00 in the old roster") == 3 * ASSISTANTS

@@ -41,7 +41,8 @@ def clock_table(readings):
         for instant, before, after in zip(INSTANTS[1:], offsets, offsets[1:])
         if before != after
     ]
-    return {"offset": offsets[0], "changes": changes}
+    covers = {"from": START.isoformat(), "until": (START + timedelta(weeks=WEEKS)).isoformat()}
+    return {"offset": offsets[0], "covers": covers, "changes": changes}
 
 
 def random_booking(rng, assistant, client):
