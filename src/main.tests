@@ -107,6 +107,18 @@ fn rosters_in(folder: Str) -> (Text?, Text?) {
   (read_file("{folder}/old-roster.txt"), read_file("{folder}/roster.txt"))
 }
 
+test "2028 isn't written from 2027's tables, and the saved rosters are kept" with scenarios {
+  with_example(() => {
+    expect run_command("plan clocks out").exit_code == 1
+    saved = rosters_in("out")
+
+    write_file("plan", example_plan.replace("2027-03-08", "2028-03-06"))
+    refused = run_command("plan clocks out")
+    expect (refused.exit_code, refused.stdout) == (2, "")
+    expect rosters_in("out") == saved
+  })
+}
+
 test "a roster that links to the other isn't saved over it" with scenarios {
   with_example(() => {
     write_file("old-roster.txt", "last week's")
