@@ -1,10 +1,13 @@
 // These tests run the real main on a simulated machine.
 import file_details
+import json
 import server/scenarios {
   CommandResult, check_concurrent, power_loss, read_file, run_command, set_disk_fault, write_file,
 }
 import ./model { Outcome, predict }
-import ./odd_agencies { clocks_file, draw_agency, plan_file }
+import ./odd_agencies {
+  client_names, clocks_file, draw_agency, draw_agency_with_any_covers, plan_file,
+}
 import ./old_system { OldSystem }
 
 const example_plan: Str = embed "../example/plan.json"
@@ -226,5 +229,20 @@ test "on odd input, the roster, the report and the exit code are the model's" (s
     expect Outcome { exit_code, report: stdout, roster: read_file("out/roster.txt") }
       == predict(agency)
     expect if exit_code == 2 { stderr.contains("a decision moves") } else { stderr == "" }
+  })
+}
+
+test "whatever the tables cover, a roster is refused just when the model's is" (seed: u64)
+    with scenarios {
+  agency = draw_agency_with_any_covers(seed)
+  with_example(() => {
+    write_file("plan", plan_file(agency))
+    write_file("clocks", clocks_file(agency))
+    CommandResult { exit_code, stdout, stderr } = run_command("plan clocks out")
+    expect Outcome { exit_code, report: stdout, roster: read_file("out/roster.txt") }
+      == predict(agency)
+
+    named_zones = client_names.filter(name => stderr.contains(json.quote(name)))
+    expect Set.of(named_zones) == agency.uncovered_clients()
   })
 }

@@ -166,9 +166,16 @@ fn Worked.roster_lines(self, agency: Agency) -> Text {
   text
 }
 
+// Every client in a pair has a booking.
+pub fn Agency.uncovered_clients(self) -> Set<Text> {
+  short = @pairs.filter(pair => pair.client.zone.from > @start() or pair.client.zone.until < @end())
+  Set.of(short.map(pair => pair.client.name))
+}
+
 pub fn predict(agency: Agency) -> Outcome {
   all = agency.pairs.map(pair => work_out(agency, pair))
-  if all.any(worked => Set.of(worked.by_new).size < worked.by_new.size) {
+  if not agency.uncovered_clients().is_empty()
+      or all.any(worked => Set.of(worked.by_new).size < worked.by_new.size) {
     return Outcome { exit_code: 2, report: "", roster: none }
   }
 

@@ -17,7 +17,7 @@ const day_names: List<Text> = ["mon", "tue", "wed", "thu", "fri", "sat", "sun"]
 
 // Two of these names are words of the roster's format.
 const assistants: List<Text> = ["END", "Zoë \"Z\" 😀"]
-const client_names: List<Text> = ["BASE", "A: B and C", "\\n"]
+pub const client_names: List<Text> = ["BASE", "A: B and C", "\\n"]
 
 fn pick(edit rng: Rng, options: [Int]) -> Int { options[rng.below(options.size)] }
 
@@ -93,6 +93,25 @@ pub fn draw_agency(seed: u64) -> Agency {
       dates = draw_dates(edit rng, agency, 1 + rng.below(2))
       decisions = Map.of(dates, day => (day, choices[rng.below(6)]))
       agency.pairs.push(Pair { assistant, client, bookings, decisions })
+    }
+  }
+
+  agency
+}
+
+// Draws an agency whose tables may start late, end early, or miss its weeks altogether.
+pub fn draw_agency_with_any_covers(seed: u64) -> Agency {
+  var agency = draw_agency(seed), rng = random.new(~seed)
+  var edges: List<Int> = [first_date * 96]
+  for edge in [agency.start(), agency.end()] { edges.extend([edge - 1, edge, edge + 1]) }
+  edges.push(last_date * 96 + 95)
+
+  for name in client_names {
+    if rng.below(2) == 0 { continue }
+    first = rng.below(edges.size - 1)
+    (from, until) = (edges[first], pick(edit rng, edges[first + 1..]))
+    for edit pair in agency.pairs {
+      if pair.client.name == name { pair.client.zone = Zone { ..pair.client.zone, from, until } }
     }
   }
 

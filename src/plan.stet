@@ -11,6 +11,15 @@ import ./quarters { QuarterOfDay, per_day }
 // There's one duty for each assistant and client who have a booking, in the order of their first.
 pub data Plan { period: Period, duties: List<Duty> }
 
+// True if no booked client's clock has to be guessed for any of the roster's quarter hours.
+pub spec fn Plan.is_covered(self) -> Bool {
+  every duty in @duties {
+    every instant in @period.start()..@period.end() {
+      duty.clock.covers.from <= instant < duty.clock.covers.until
+    }
+  }
+}
+
 // A tab or a line break in a name would break the roster's lines.
 type Name = Text where is_name(it), "must not be blank or have control characters"
 
@@ -56,6 +65,7 @@ pub fn read_plan(source: [u8], clocks: Map<Text, ClockTable>) -> Plan {
 
 fn plan_of(input: PlanInput, clocks: Map<Text, ClockTable>) -> Plan {
   claim if succeeds { result.period == Period.new(input.first_week, input.weeks) }
+  claim if succeeds { result.is_covered() }
 
   // No booking is lost.
   claim if succeeds {

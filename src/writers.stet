@@ -18,6 +18,9 @@ pub data BadDecision { message: Text }
 pub data Misread { reason: Text }
 
 pub fn write_new(plan: Plan) -> Written {
+  // Outside what a table covers, it may lack a change, which would move hours and hide clashes.
+  proved require plan.is_covered()
+
   // The old reader sees each duty just as it was placed. That's checked on every call.
   claim if succeeds { holds_placed_hours(result.entries, plan) }
   claim if succeeds { OldSystem.read_roster(text: result.text) returned _ }
