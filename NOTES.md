@@ -1,12 +1,11 @@
 # Notes
 
 ## Open questions about the spec
-- **How far ahead can a clock table be trusted?** Its last offset holds forever, so a roster for
-  2028 from 2027's tables has wrong hours, and may exit with 0. The alternative is to have each table
-  say which dates it covers, and to refuse weeks outside them.
-- **How long can a roster be?** Any number of weeks that fits the calendar is accepted, at several KB
-  of memory a week for each assistant and client who have a booking. So a mistyped `weeks` can use up
-  the machine's memory. The alternative is a limit, such as ten years.
+- **Should a table have to reach a little past the roster?** A roster may end exactly at `until`. If
+  the clock goes back just then, and the table leaves that change out, the roster's last hour is
+  repeated but isn't flagged until the next roster. The same goes for a change just before `from`.
+  Listing the change flags it. The alternative is to require two more days at each end, which would
+  refuse weeks that are covered.
 
 ## Rules that must always hold
 1. Every booked quarter hour appears exactly once, even across midnight or the week's end, and
@@ -15,6 +14,8 @@
 3. Local times that are skipped or repeated are flagged for a decision.
 4. The old reader sees exactly the hours that the command meant to write.
 5. A clash is called new only if the old writer's roster didn't have it.
+6. No roster is saved unless every booked client's clock table covers all of its weeks.
+7. Weeks that are covered are never refused as uncovered.
 
 ## Other rules
 - The roster's format is the one that the old writer and reader in `legacy/` define.
@@ -42,11 +43,13 @@
   in spaces at either end, in the kind or number of spaces between words, or in how an accent is
   encoded. A name can't be wholly invisible. Bookings and decisions have to spell it as it's listed.
 - Names with look-alike letters, such as a Latin and a Cyrillic a, are different people.
+- A client with a booking needs a table that covers the roster, even if holidays cancel every shift.
+- A refusal of uncovered weeks names each short zone once, and gives all its times by Manila's clock.
 - A table's `offset` is the one before its first listed change, wherever `covers` starts. Changes
   that are listed outside `covers` apply like any other.
 - A zone's changes have to be at least two days apart, so that no time occurs more than twice.
 - The weeks have to be within the years 2 to 9998, for the sake of Python's dates. Any other date
-  may be in the years 0 to 9999.
+  may be in the years 0 to 9999. `weeks` has no limit of its own.
 - Unknown and repeated JSON fields are refused.
 - Each roster file is replaced whole, and roster.txt last. Neither may overwrite an input.
 - If either roster's name is a symbolic link, nothing is saved, and the command exits with 3. The

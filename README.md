@@ -37,6 +37,10 @@ Every table, even one that nobody uses, also says what it's good for, with `unti
 
     "covers": {"from": "2027-01-01T00:00:00-05:00", "until": "2028-01-01T00:00:00-05:00"}
 
+A roster runs from 00:00 on its first Monday to 24:00 on its last Sunday, in Manila. The zone of every
+client who has a booking must cover all of that, though the roster may start exactly at `from` and end
+exactly at `until`. Otherwise the command exits with 2, and names the zones that fall short.
+
 **The plan,** as in [example/plan.json](example/plan.json), has:
 - `first_week`, a Monday in Manila, and the number of `weeks`.
 - `assistants`, a list of names.
@@ -60,6 +64,8 @@ differs. [legacy/roster_reader.py](legacy/roster_reader.py) describes the format
 beside it, and both run in a sandbox with no access to your files or the network.
 
 ## Limits
+- **A table is trusted within what it says it covers.** If a change is missing there, the hours are
+  wrong and nothing says so. So add the new changes whenever you extend `covers`.
 - **Set `old_offset` before changing a table's first offset,** as when you add an earlier season or
   drop a past one. Otherwise the old writer's roster moves with it, and a new clash can be listed as
   one that both rosters have.
@@ -73,6 +79,10 @@ beside it, and both run in a sandbox with no access to your files or the network
   only in case, outer spaces or how an accent is encoded. The roster starts at Monday's midnight in
   Manila. Parsing the JSON, with its zones, offsets and day names, is only tested, and so are
   accepting a valid plan and refusing names that differ only in inner spaces or invisible characters.
+- **Covered weeks.** No roster is saved unless each booked client's table says that it covers every
+  quarter hour of the roster. Weeks are refused as uncovered only if such a table falls short, and
+  just the zones that do are blamed. Wording that as a message, how soon it comes, and which `covers`
+  are valid are only tested.
 - **Exactly once.** Each booked quarter hour that's due in the roster's weeks gets a Manila quarter
   hour to itself, and no other is filled. A shift that starts on a holiday isn't booked. An ordinary
   time is worked once, whatever was decided about its date. A skipped or repeated one is worked as
@@ -98,6 +108,8 @@ same assistants and clients in the old one, or nothing is saved.
 that the command doesn't crash, what the old writer is given, and all of the Python.
 - Random agencies, with dates at the ends of the calendar and clocks that jump by up to two days, go
   through the whole command. The roster, the report and the exit code have to match a plain model's.
+  So do those of agencies whose tables start or end on either side of the roster's edges.
 - A year in 16 real zones, with every kind of decision, is compared with Python's zoneinfo.
 - Saving is tried with kills, power cuts, a failing disk, links and two runs at once.
-- A year for 500 assistants with three clients each is run, which takes 5 to 10 seconds.
+- A year for 500 assistants with three clients each is run, which takes 5 to 10 seconds. With
+  `weeks` mistyped as 52000, it has to be refused within 10.

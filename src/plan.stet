@@ -2,21 +2,23 @@
 import json { Json }
 import time
 import unicode
-import ./clock { ClockTable }
+import ./clock { ClockTable, Covers }
 import ./clock_file { BadInput, UtcOffset }
 import ./duty { Choice, Duty, WeeklyShift }
 import ./period { Period }
-import ./quarters { QuarterOfDay, per_day }
+import ./quarters { Instant, QuarterOfDay, per_day }
 
 // There's one duty for each assistant and client who have a booking, in the order of their first.
 pub data Plan { period: Period, duties: List<Duty> }
 
 // True if no booked client's clock has to be guessed for any of the roster's quarter hours.
 pub spec fn Plan.is_covered(self) -> Bool {
-  every duty in @duties {
-    every instant in @period.start()..@period.end() {
-      duty.clock.covers.from <= instant < duty.clock.covers.until
-    }
+  every duty in @duties { covers_all(duty.clock, @period) }
+}
+
+spec fn covers_all(clock: ClockTable, period: Period) -> Bool {
+  every instant in period.start()..period.end() {
+    clock.covers.from <= instant < clock.covers.until
   }
 }
 
@@ -58,14 +60,24 @@ data Decision { assistant: Name, client: Name, date: time.Date, choice: Choice }
 
 type Duties = Map<(Text, Text), Duty>
 
+// Some booked clients' tables don't cover the period. `zones` has what each of them does cover.
+data Uncovered { period: Period, zones: Map<Text, Covers> }
+
 pub fn read_plan(source: [u8], clocks: Map<Text, ClockTable>) -> Plan {
   input = json.decode_strict<PlanInput>(source) catch e { fail BadInput { message: "{e}" } }
-  plan_of(input, clocks)
+  plan_of(input, clocks) catch Uncovered(e) { fail BadInput { message: e.message() } }
 }
 
 fn plan_of(input: PlanInput, clocks: Map<Text, ClockTable>) -> Plan {
   claim if succeeds { result.period == Period.new(input.first_week, input.weeks) }
   claim if succeeds { result.is_covered() }
+
+  // Weeks that are covered are never refused as uncovered, and just the short zones are blamed.
+  claim if fails Uncovered { period, zones } {
+    period == Period.new(input.first_week, input.weeks)
+      and not zones.is_empty()
+      and are_short_zones(zones, input, clocks, period)
+  }
 
   // No booking is lost.
   claim if succeeds {
@@ -108,6 +120,10 @@ fn plan_of(input: PlanInput, clocks: Map<Text, ClockTable>) -> Plan {
 
   var duties = book_duties(input, clocks)
   record_decisions(edit duties, input.decisions)
+
+  zones = short_zones(input, clocks, period)
+  if not zones.is_empty() { fail Uncovered { period, zones } }
+
   Plan { period, duties: duties.values() }
 }
 
@@ -173,6 +189,64 @@ fn check_distinct(list: Str, names: [Name]) {
   }
 }
 
+spec fn has_booking(input: PlanInput, client: Text) -> Bool {
+  any booking in input.bookings { booking.client == client }
+}
+
+spec fn is_booked_zone(input: PlanInput, zone: Text) -> Bool {
+  any client in input.clients { client.zone == zone and has_booking(input, client.name) }
+}
+
+// True if `zones` has each booked client's zone whose table misses some of the period, with what
+// that table covers, and no other zone.
+spec fn are_short_zones(
+  zones: Map<Text, Covers>,
+  input: PlanInput,
+  clocks: Map<Text, ClockTable>,
+  period: Period,
+) -> Bool {
+  every zone: Text {
+    if clocks.get(zone) is some(clock)
+        and is_booked_zone(input, zone)
+        and not covers_all(clock, period) {
+      zones.get(zone) == clock.covers
+    } else {
+      not zones.has(zone)
+    }
+  }
+}
+
+fn short_zones(
+  input: PlanInput,
+  clocks: Map<Text, ClockTable>,
+  period: Period,
+) -> Map<Text, Covers> {
+  claim are_short_zones(result, input, clocks, period)
+
+  booked = Set.of(input.bookings.map(booking => booking.client))
+  var zones = Map<Text, Covers>()
+  for client in input.clients {
+    if not booked.has(client.name) { continue }
+    covers = clocks[client.zone].covers
+    if period.start() < covers.from or covers.until < period.end() { zones[client.zone] = covers }
+  }
+
+  zones
+}
+
+fn Uncovered.message(self) -> Text {
+  needed = range_text(@period.start(), @period.end())
+  covered = @zones.map((zone, covers) => {
+    "{json.quote(zone)} covers {range_text(covers.from, covers.until)}"
+  })
+
+  "the roster needs clock tables that cover {needed}, but {covered.join(", and ")}"
+}
+
+fn range_text(from: Instant, until: Instant) -> Text {
+  "{quarters.instant_text(from)} until {quarters.instant_text(until)}"
+}
+
 fn book_duties(input: PlanInput, clocks: Map<Text, ClockTable>) -> Duties {
   claim if succeeds {
     every booking in input.bookings { result.has((booking.assistant, booking.client)) }
@@ -186,6 +260,10 @@ fn book_duties(input: PlanInput, clocks: Map<Text, ClockTable>) -> Duties {
         and (any name in input.assistants { name == duty.assistant })
         and duty.decisions.is_empty()
     }
+  }
+
+  claim if succeeds {
+    every _, duty in result { has_booking(input, duty.client) }
   }
 
   assistants = Set.of(input.assistants)
@@ -204,6 +282,7 @@ fn book_duties(input: PlanInput, clocks: Map<Text, ClockTable>) -> Duties {
     }
 
     invariant every _, duty in duties { has_listed_client(duty, input.clients, clocks) }
+    invariant every _, duty in duties { has_booking(input, duty.client) }
 
     if not assistants.has(booking.assistant) {
       refuse("bookings", index, "{booking.assistant} isn't one of the assistants")

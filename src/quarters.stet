@@ -50,4 +50,11 @@ pub fn local_text(local: LocalTime) -> Text {
   "{day_names[date.weekday() - 1]} {date} {hours_text(local.floor_mod(per_day))}"
 }
 
+// Writes an instant by Manila's clock, like 2027-03-08T00:00:00+08:00. A Moment's text is used
+// since a table may cover years that a Date or a Timestamp can't hold.
+pub fn instant_text(instant: Instant) -> Text {
+  reading = Moment.from_ms(instant * ms_each) + Duration.from_ms(manila * ms_each)
+  "{reading}".replace(".000Z", "+{hours_text(manila)}")
+}
+
 const day_names: [Str; 7] = ["Mon", "Tue", "Wed", "Thu", "Fri", "Sat", "Sun"]

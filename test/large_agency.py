@@ -37,3 +37,9 @@ assert run.stdout.count("780:00 hours, and 780:00 in the old roster") == 3 * ASS
 
 # New York is on summer time while London isn't for two weeks in March, and one in November.
 assert run.stdout.count("for London and New York") == 15 * ASSISTANTS
+
+# A mistyped number of weeks is refused before any of them is worked out, which would take hours.
+Path("plan.json").write_text(json.dumps({**plan, "weeks": 52000}))
+run = subprocess.run(run.args, capture_output=True, text=True, timeout=10)
+assert (run.returncode, run.stdout) == (2, ""), run.stderr
+assert all(run.stderr.count(zone) == 1 for zone in HOURS), run.stderr
