@@ -79,3 +79,14 @@ test "a table without a valid covers is refused by name, even if it has no chang
 
   expect read_clocks(zone_with([]).replace(right, wrong)) fails BadInput { message }
 }
+
+test "a zone without a covers is named as it reads, however its JSON spells it" {
+  (spelled, name) = each(
+    ("São Paulo", "São Paulo"),
+    (`S\u00e3o Paulo`, "São Paulo"),
+    (`America\/Phoenix`, "America/Phoenix"),
+  )
+
+  message = "\"{name}.covers\": is needed"
+  expect read_clocks(`{"` + spelled + `": {"offset": "-03:00"}}`) fails BadInput { message }
+}
