@@ -32,7 +32,9 @@ data ChangeInput is Json { at: Moment, offset: UtcOffset }
 
 pub fn read_clocks(source: [u8]) -> Map<Text, ClockTable> {
   zones = json.decode_strict<Map<Text, ZoneInput>>(source) catch e {
-    fail BadInput { message: e.public_message() }
+    // The path has the file's JSON escapes. A long one may be cut within one, and is left as it is.
+    path = json.try_decode<Text>("\"{e.path}\"") else e.path
+    fail BadInput { message: json.Error { ..e, path }.public_message() }
   }
 
   var clocks = Map<Text, ClockTable>()
