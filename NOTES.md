@@ -1,11 +1,7 @@
 # Notes
 
 ## Open questions about the spec
-- **Should a table have to reach a little past the roster?** A roster may end exactly at `until`. If
-  the clock goes back just then, and the table leaves that change out, the roster's last hour is
-  repeated but isn't flagged until the next roster. The same goes for a change just before `from`.
-  Listing the change flags it. The alternative is to require two more days at each end, which would
-  refuse weeks that are covered.
+None.
 
 ## Rules that must always hold
 1. Every booked quarter hour appears exactly once, even across midnight or the week's end, and
@@ -16,6 +12,9 @@
 5. A clash is called new only if the old writer's roster didn't have it.
 6. No roster is saved unless every booked client's clock table covers all of its weeks.
 7. Weeks that are covered are never refused as uncovered.
+8. A handover changes only who works, and only within its time. In every quarter hour, each client
+   has as many assistants as with no handovers.
+9. Work on leave is always reported, and so is a stand-in's clash. Neither ever exits with 0.
 
 ## Other rules
 - The roster's format is the one that the old writer and reader in `legacy/` define.
@@ -39,9 +38,18 @@
   stays flagged.
 - A decision that fits no flagged time does nothing, so one with the wrong date or kind of choice
   leaves the time flagged.
+- A decision that would lose a quarter hour is refused even if those hours are handed over.
+- A handover goes by when each quarter hour is worked in Manila, so it can split a shift. Whole days
+  end at Manila's midnight, and the rest of a night shift stays with the assistant.
+- A handover without `client` is accepted from an assistant who has no bookings, and moves nothing.
+  Such an assistant may have leave too.
+- A stand-in who would work a quarter hour twice for one client is refused only by the roster that
+  has that quarter hour. If there are several such times, the message names one.
+- Leave entries that overlap or touch count as one, so a stretch of work across them has one line.
+- A `client`, `from` or `to` of `null` in a handover or leave counts as left out.
 - Two assistants, or two clients, can't have names that differ only in case, in invisible characters,
   in spaces at either end, in the kind or number of spaces between words, or in how an accent is
-  encoded. A name can't be wholly invisible. Bookings and decisions have to spell it as it's listed.
+  encoded. A name can't be wholly invisible. The rest of the plan has to spell it as it's listed.
 - Names with look-alike letters, such as a Latin and a Cyrillic a, are different people.
 - A client with a booking needs a table that covers the roster, even if holidays cancel every shift.
 - A refusal of uncovered weeks names each short zone once, and gives all its times by Manila's clock.

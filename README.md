@@ -41,6 +41,9 @@ A roster runs from 00:00 on its first Monday to 24:00 on its last Sunday, in Man
 client who has a booking must cover all of that, though the roster may start exactly at `from` and end
 exactly at `until`. Otherwise the command exits with 2, and names the zones that fall short.
 
+List any change within two days of either end of `covers`, even one that's outside it. Otherwise a
+time that it skips or repeats at the roster's edge may not be flagged.
+
 **The plan,** as in [example/plan.json](example/plan.json), has:
 - `first_week`, a Monday in Manila, and the number of `weeks`.
 - `assistants`, a list of names.
