@@ -1,9 +1,11 @@
-// Duties and weeks that several modules' tests use.
+// Duties, weeks and windows that several modules' tests use.
 import time
 import ./clock { Change, ClockTable, Covers }
 import ./duty { Choice, Duty, WeeklyShift }
 import ./period { Period }
 import ./quarters
+import ./spans { Span }
+import ./window { Window }
 
 pub fn date(month: Int, day: Int) -> time.Date {
   time.Date.of(2027, month, day) else panic("a date")
@@ -40,3 +42,15 @@ pub fn sundays(start_hour: Int, hours: Int, choice: Choice? = none) -> Duty {
 
 pub const spring_week = Period.new(date(3, 8), 1)
 pub const autumn_week = Period.new(date(11, 1), 1)
+
+// A window on these days of March.
+pub fn march(first: Int, last: Int, start_hour: Int = 0, hours: Int = 24) -> Window {
+  Window { first: date(3, first), last: date(3, last), start: start_hour * 4, length: hours * 4 }
+}
+
+// Returns each span's start and end in hours, which have to be whole.
+pub fn in_hours(stretches: [Span]) -> List<(Int, Int)> {
+  require stretches.all(span => span.start % 4 == 0 and span.end % 4 == 0)
+
+  stretches.map(span => (span.start / 4, span.end / 4))
+}
