@@ -4,6 +4,7 @@ import ./clock { Change, ClockTable, Covers }
 import ./duty { Choice, Duty, WeeklyShift }
 import ./period { Period }
 import ./quarters
+import ./roster { Entry }
 import ./spans { Span }
 import ./window { Window }
 
@@ -53,4 +54,10 @@ pub fn in_hours(stretches: [Span]) -> List<(Int, Int)> {
   require stretches.all(span => span.start % 4 == 0 and span.end % 4 == 0)
 
   stretches.map(span => (span.start / 4, span.end / 4))
+}
+
+// A week's entry. Each stretch is a start and an end, in hours since the week began.
+pub fn working(assistant: Str, client: Str, stretches: [(Int, Int)]) -> Entry {
+  coverage = List.filled_by(672, slot => stretches.any(((start, end)) => start <= slot / 4 < end))
+  Entry { assistant, client, coverage }
 }

@@ -4,12 +4,14 @@ import time
 import unicode
 import ./clock { ClockTable, Covers }
 import ./clock_file { BadInput, UtcOffset }
-import ./duty { Choice, Duty, WeeklyShift }
+import ./duty { Choice, Duty, ShiftLength, WeeklyShift }
+import ./leave { Leave }
 import ./period { Period }
 import ./quarters { Instant, QuarterOfDay, per_day }
+import ./window { Window }
 
 // There's one duty for each assistant and client who have a booking, in the order of their first.
-pub data Plan { period: Period, duties: List<Duty> }
+pub data Plan { period: Period, duties: List<Duty>, leave: List<Leave> = [] }
 
 // True if no booked client's clock has to be guessed for any of the roster's quarter hours.
 pub spec fn Plan.is_covered(self) -> Bool {
@@ -52,11 +54,20 @@ data PlanInput is Json {
   clients: List<Client>,
   bookings: List<Booking>,
   decisions: List<Decision> = [],
+  leave: List<LeaveInput> = [],
 }
 
 data Client { name: Name, zone: Text, holidays: List<time.Date> = [], old_offset: UtcOffset? }
 data Booking { assistant: Name, client: Name, days: Days, from: ClockTime, to: ClockTime }
 data Decision { assistant: Name, client: Name, date: time.Date, choice: Choice }
+
+data LeaveInput {
+  assistant: Name,
+  first: time.Date,
+  last: time.Date,
+  from: ClockTime?,
+  to: ClockTime?,
+}
 
 type Duties = Map<(Text, Text), Duty>
 
@@ -120,11 +131,12 @@ fn plan_of(input: PlanInput, clocks: Map<Text, ClockTable>) -> Plan {
 
   var duties = book_duties(input, clocks)
   record_decisions(edit duties, input.decisions)
+  leave = read_leave(input)
 
   zones = short_zones(input, clocks, period)
   if not zones.is_empty() { fail Uncovered { period, zones } }
 
-  Plan { period, duties: duties.values() }
+  Plan { period, duties: duties.values(), leave }
 }
 
 // True if the booking has this shift. A shift lasts a day at most, so its two ends fix its length.
@@ -317,12 +329,16 @@ fn quarter_of(clock_time: ClockTime) -> QuarterOfDay {
   quarters.of_day(clock_time) else panic("a ClockTime is on a quarter hour")
 }
 
-// Unless a shift ends later in the day than it starts, it ends the next day.
+// Unless hours end later in the day than they start, they end the next day.
+fn length_between(start: QuarterOfDay, end: QuarterOfDay) -> ShiftLength {
+  if end > start { end - start } else { end + per_day - start }
+}
+
 fn Booking.shifts(self) -> List<WeeklyShift> {
   claim every shift: WeeklyShift { result.has(shift) == @has(shift) }
 
-  (start, end) = (quarter_of(@from), quarter_of(@to))
-  length = if end > start { end - start } else { end + per_day - start }
+  start = quarter_of(@from)
+  length = length_between(start, quarter_of(@to))
   @days.map(day => WeeklyShift { weekday: Int(day) + 1, start, length })
 }
 
@@ -356,4 +372,38 @@ fn record_decisions(edit duties: Duties, decisions: [Decision]) {
 
     duty.decisions[day] = decision.choice
   }
+}
+
+table BadWindow | message: Str {
+  backward      | "last is before first"
+  one_time      | "from and to must be given together"
+}
+
+fn window_of(first: time.Date, last: time.Date, from: ClockTime?, to: ClockTime?) -> Window {
+  if last.day_number() < first.day_number() { fail BadWindow.backward }
+  (start, end) = match (from, to) {
+    (some(opens), some(closes)) => (quarter_of(opens), quarter_of(closes))
+    (none, none) => (0, 0)
+    else => fail BadWindow.one_time
+  }
+
+  Window { first, last, start, length: length_between(start, end) }
+}
+
+fn read_leave(input: PlanInput) -> List<Leave> {
+  assistants = Set.of(input.assistants)
+  var leave = List<Leave>()
+  for index, given in input.leave {
+    if not assistants.has(given.assistant) {
+      refuse("leave", index, "{given.assistant} isn't one of the assistants")
+    }
+
+    window = window_of(given.first, given.last, given.from, given.to) catch e {
+      refuse("leave", index, e.message)
+    }
+
+    leave.push(Leave { assistant: given.assistant, window })
+  }
+
+  leave
 }

@@ -20,10 +20,18 @@ pub fn report(review: Review) -> Text {
   }
 
   weeks = review.period.weeks.with_noun("week", "weeks")
-  [
+  var parts: List<Text> = [
     "Roster of {weeks} from {review.period.monday(0)}, in Manila time\n",
     section("To decide", flag_lines(review, is_decided: false)),
     section("Decided", flag_lines(review, is_decided: true)),
+  ]
+
+  if review.has_leave {
+    parts.push(section("Handed over", []))
+    parts.push(section("Working on leave", leave_lines(review)))
+  }
+
+  parts.append([
     section("New clashes", clash_lines(review, review.created)),
     section("Clashes in both rosters", clash_lines(review, review.existing)),
     section("Clashes only in the old roster", clash_lines(review, review.cleared)),
@@ -31,7 +39,9 @@ pub fn report(review: Review) -> Text {
       "Hours that differ from the old roster",
       review.duties.flat_map(duty => difference_lines(review.period, duty)),
     ),
-  ].join("\n")
+  ])
+
+  parts.join("\n")
 }
 
 fn section(title: Str, lines: [Text]) -> Text {
@@ -123,6 +133,19 @@ fn flag_lines(review: Review, is_decided: Bool) -> List<Text> {
 table prompt(anomaly: Anomaly) -> Str {
   :skipped  => "Choose drop, earlier or later"
   :repeated => "Choose first, second or both"
+}
+
+pub fn leave_line(period: Period, duty: Compared, span: Span) -> Text {
+  "{duty.assistant} for {duty.client}: {span_text(period.manila_start(), span)}"
+}
+
+fn leave_lines(review: Review) -> List<Text> {
+  var lines = List<Text>()
+  for at, duty in review.duties {
+    for span in review.on_leave[at] { lines.push(leave_line(review.period, duty, span)) }
+  }
+
+  lines
 }
 
 pub fn clash_line(review: Review, clash: Clash, span: Span) -> Text {

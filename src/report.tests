@@ -1,10 +1,11 @@
-import ./examples { autumn_week, date, spring_week, sundays }
+import ./examples { autumn_week, date, march, spring_week, sundays }
 import ./duty { Duty }
+import ./leave { Leave }
 import ./plan { Plan }
 import ./writers
 
-fn review_of(period: Period, duties: [Duty]) -> Review {
-  plan = Plan { period, duties }
+fn review_of(period: Period, duties: [Duty], leave: [Leave] = []) -> Review {
+  plan = Plan { period, duties, leave }
   Review.of(plan, writers.write_new(plan).entries, writers.write_old(plan).entries)
 }
 
@@ -78,4 +79,22 @@ test "a dropped hour shows in the duty's total, and a duty that's unchanged isn'
       + "  Maria for Acme: 03:00 hours, and 04:00 in the old roster\n"
       + "    - Sun 2027-03-14 16:00 to 17:00\n"
   )
+}
+
+test "work on leave stays in the roster, and needs attention" {
+  leave = Leave { assistant: "Maria", window: march(7, 7) }
+  review = review_of(Period.new(date(3, 1), 1), [sundays(4, 2)], [leave])
+  expect not review.is_all_clear()
+  expect report(review).ends_with("Hours that differ from the old roster: none\n")
+  expect report(review).contains(
+    "Decided: none\n\nHanded over: none\n\n"
+      + "Working on leave:\n  Maria for Acme: Sun 2027-03-07 17:00 to 19:00\n\nNew clashes"
+  )
+}
+
+test "leave in other weeks adds both sections, and needs no attention" {
+  leave = Leave { assistant: "Maria", window: march(8, 31) }
+  review = review_of(Period.new(date(3, 1), 1), [sundays(4, 2)], [leave])
+  expect review.is_all_clear()
+  expect report(review).contains("Handed over: none\n\nWorking on leave: none\n")
 }

@@ -1,15 +1,19 @@
 // Gathers what a person needs to know before they use the new roster.
 import ./clashes { Clash, Compared, find_clashes, is_listed }
 import ./flags { Flag, find_flags }
+import ./leave { work_on_leave }
 import ./period { Period }
 import ./plan { Plan }
 import ./roster { Entry }
+import ./spans { Span }
 
-// `duties` and `flags` have an item for each of the plan's duties.
+// `duties`, `flags` and `on_leave` have an item for each of the plan's duties.
 pub data Review {
   period: Period,
   duties: List<Compared>,
   flags: List<List<Flag>>,
+  has_leave: Bool,
+  on_leave: List<List<Span>>,
   created: List<Clash>,
   existing: List<Clash>,
   cleared: List<Clash>,
@@ -58,9 +62,11 @@ pub fn Review.of(plan: Plan, by_new: [Entry], by_old: [Entry]) -> Review {
     }
   }
 
-  // It only needs attention if someone is double-booked, or a flagged time is undecided.
+  // It only needs attention if someone is double-booked or works on leave, or a flagged time is
+  // undecided.
   claim if not result.is_all_clear() {
     (any first: Int, second: Int, slot: Int { is_double_booked(by_new, first, second, slot) })
+      or (any entry in by_new { not work_on_leave(entry, plan.leave, plan.period).is_empty() })
       or any duty in plan.duties {
         any flag in find_flags(duty, plan.period) { flag.decision is none }
       }
@@ -87,6 +93,8 @@ pub fn Review.of(plan: Plan, by_new: [Entry], by_old: [Entry]) -> Review {
     period: plan.period,
     duties,
     flags: plan.duties.map(duty => find_flags(duty, plan.period)),
+    has_leave: not plan.leave.is_empty(),
+    on_leave: by_new.map(entry => work_on_leave(entry, plan.leave, plan.period)),
     created: find_clashes(duties, slots, :created),
     existing: find_clashes(duties, slots, :existing),
     cleared: find_clashes(duties, slots, :cleared),
@@ -96,5 +104,6 @@ pub fn Review.of(plan: Plan, by_new: [Entry], by_old: [Entry]) -> Review {
 pub fn Review.is_all_clear(self) -> Bool {
   @created.is_empty()
     and @existing.is_empty()
+    and @on_leave.all(of_duty => of_duty.is_empty())
     and @flags.all(of_duty => of_duty.all(flag => flag.decision is not none))
 }
