@@ -2,6 +2,7 @@
 import time
 import ./clock { Change, ClockTable, Covers }
 import ./duty { Choice, Duty, WeeklyShift }
+import ./handover { Handover, Ranks }
 import ./period { Period }
 import ./quarters
 import ./roster { Entry }
@@ -60,4 +61,16 @@ pub fn in_hours(stretches: [Span]) -> List<(Int, Int)> {
 pub fn working(assistant: Str, client: Str, stretches: [(Int, Int)]) -> Entry {
   coverage = List.filled_by(672, slot => stretches.any(((start, end)) => start <= slot / 4 < end))
   Entry { assistant, client, coverage }
+}
+
+pub const ranks = Ranks {
+  assistants: Map.of_pairs([("Maria", 0), ("Paolo", 1), ("Ana", 2)]),
+  clients: Map.of_pairs([("Brill", 0), ("Acme", 1)]),
+}
+
+pub const maria_to_paolo = Handover {
+  assistant: "Maria",
+  stand_in: "Paolo",
+  client: none,
+  window: march(1, 31),
 }

@@ -1,9 +1,4 @@
-import ./examples { march, spring_week, working }
-
-const ranks = Ranks {
-  assistants: Map.of_pairs([("Maria", 0), ("Paolo", 1), ("Ana", 2)]),
-  clients: Map.of_pairs([("Brill", 0), ("Acme", 1)]),
-}
+import ./examples { march, ranks, spring_week, working }
 
 // A handover of these hours of the roster's Monday.
 fn monday(assistant: Str, stand_in: Str, start: Int, end: Int, client: Str? = none) -> Handover {

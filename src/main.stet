@@ -1,7 +1,7 @@
 // coverage PLAN CLOCKS OUT
 //
 // Writes the Manila roster for a plan, beside the one that the old writer would have written, and
-// reports clashes and times that need a decision.
+// reports clashes, work on leave and times that need a decision.
 import cli
 import file_details
 import io
@@ -11,11 +11,11 @@ import ./flags { find_flags }
 import ./plan { Plan, read_plan }
 import ./report { report }
 import ./review { Review, is_double_booked }
-import ./writers { BadDecision, Misread, Written }
+import ./writers { BadDecision, BadHandover, Misread, Written }
 
 // Turns clients' local hours into a roster of Manila weeks.
 data Options {
-  plan: cli.File,    // the weeks, clients, bookings and decisions, as JSON
+  plan: cli.File,    // the weeks, clients, bookings, decisions, handovers and leave, as JSON
   clocks: cli.File,  // each zone's table of clock changes, as JSON
   out: cli.File,     // the folder for roster.txt and old-roster.txt
 }
@@ -82,14 +82,17 @@ fn save_rosters(options: Options, new_roster: Written, old_roster: Written) {
 
 fn run(options: Options) -> u8 {
   // The only new roster that's saved is one that passed the old reader's check.
-  claim before save_rosters(_, saved, _) { writers.write_new(_) returned saved }
+  claim before save_rosters(_, saved, _) {
+    any writers.write_new(_) returned roster { roster.written == saved }
+  }
+
   claim never uses files except [files.read, save_rosters]
 
   // The command never exits with 0 if its roster has an assistant with two clients at once.
   claim if succeeds and result == 0 {
-    any writers.write_new(_) returned written {
+    any writers.write_new(_) returned roster {
       every first: Int, second: Int, slot: Int {
-        not is_double_booked(written.entries, first, second, slot)
+        not is_double_booked(roster.written.entries, first, second, slot)
       }
     }
   }
@@ -107,16 +110,18 @@ fn run(options: Options) -> u8 {
   claim before writers.write_new(given) { load_plan(_) returned given }
   claim before writers.write_old(given) { load_plan(_) returned given }
   claim before save_rosters(_, _, saved) { writers.write_old(_) returned saved }
-  claim before Review.of(given, by_new, by_old) {
+  claim before Review.of(given, by_new, by_old, moved) {
     load_plan(_) returned given
-      and (any writers.write_new(_) returned written { written.entries == by_new })
+      and (any writers.write_new(_) returned roster {
+        roster.written.entries == by_new and roster.moved == moved
+      })
       and (any writers.write_old(_) returned written { written.entries == by_old })
   }
 
   // Exiting with 0 or 1 means that the rosters were saved, and that the whole report was printed.
   claim if succeeds {
     save_rosters returned _
-      and any Review.of(_, _, _) returned reviewed {
+      and any Review.of(_, _, _, _) returned reviewed {
         io.printed() == report(reviewed).bytes
           and result == if reviewed.is_all_clear() { 0 } else { 1 }
       }
@@ -129,12 +134,16 @@ fn run(options: Options) -> u8 {
   (new_roster, old_roster) = (writers.write_new(plan), writers.write_old(plan)) catch e {
     fail match e {
       BadDecision { message } => Failure.bad_input("{options.plan}: {message}")
+      BadHandover { message } => Failure.bad_input("{options.plan}: {message}")
       Misread { reason } => Failure.no_output("the old reader's check failed: {reason}")
     }
   }
 
-  review = Review.of(plan, new_roster.entries, old_roster.entries)
-  save_rosters(options, new_roster, old_roster) catch io.Error(e) { fail Failure.no_output("{e}") }
+  review = Review.of(plan, new_roster.written.entries, old_roster.entries, new_roster.moved)
+  save_rosters(options, new_roster.written, old_roster) catch io.Error(e) {
+    fail Failure.no_output("{e}")
+  }
+
   io.write_stdout(report(review)) catch e { fail Failure.no_output("the report was lost: {e}") }
   if review.is_all_clear() { 0 } else { 1 }
 }

@@ -5,13 +5,20 @@ import unicode
 import ./clock { ClockTable, Covers }
 import ./clock_file { BadInput, UtcOffset }
 import ./duty { Choice, Duty, ShiftLength, WeeklyShift }
+import ./handover { Handover, Ranks }
 import ./leave { Leave }
 import ./period { Period }
 import ./quarters { Instant, QuarterOfDay, per_day }
 import ./window { Window }
 
 // There's one duty for each assistant and client who have a booking, in the order of their first.
-pub data Plan { period: Period, duties: List<Duty>, leave: List<Leave> = [] }
+pub data Plan {
+  period: Period,
+  duties: List<Duty>,
+  handovers: List<Handover> = [],
+  leave: List<Leave> = [],
+  ranks: Ranks = Ranks {},
+}
 
 // True if no booked client's clock has to be guessed for any of the roster's quarter hours.
 pub spec fn Plan.is_covered(self) -> Bool {

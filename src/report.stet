@@ -2,6 +2,7 @@
 import ./clashes { Clash, Compared }
 import ./duty { Anomaly, Choice }
 import ./flags { Flag }
+import ./handover { Handover }
 import ./period { Period }
 import ./placement { Coverage }
 import ./quarters { LocalTime, day_of, hours_text, local_text, per_day }
@@ -26,8 +27,8 @@ pub fn report(review: Review) -> Text {
     section("Decided", flag_lines(review, is_decided: true)),
   ]
 
-  if review.has_leave {
-    parts.push(section("Handed over", []))
+  if review.has_leave or not review.handovers.is_empty() {
+    parts.push(section("Handed over", handover_lines(review)))
     parts.push(section("Working on leave", leave_lines(review)))
   }
 
@@ -133,6 +134,14 @@ fn flag_lines(review: Review, is_decided: Bool) -> List<Text> {
 table prompt(anomaly: Anomaly) -> Str {
   :skipped  => "Choose drop, earlier or later"
   :repeated => "Choose first, second or both"
+}
+
+fn handover_lines(review: Review) -> List<Text> {
+  List.filled_by(review.handovers.size, at => {
+    Handover { assistant, stand_in, client, window } = review.handovers[at]
+    "{assistant} to {stand_in} for {client else "all clients"}, "
+      + "{window.first} to {window.last}: {hours_text(review.moved[at])} hours"
+  })
 }
 
 pub fn leave_line(period: Period, duty: Compared, span: Span) -> Text {

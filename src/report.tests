@@ -1,12 +1,16 @@
-import ./examples { autumn_week, date, march, spring_week, sundays }
+import ./examples { autumn_week, date, march, maria_to_paolo, ranks, spring_week, sundays }
 import ./duty { Duty }
 import ./leave { Leave }
 import ./plan { Plan }
 import ./writers
 
+fn review_plan(plan: Plan) -> Review {
+  roster = writers.write_new(plan)
+  Review.of(plan, roster.written.entries, writers.write_old(plan).entries, roster.moved)
+}
+
 fn review_of(period: Period, duties: [Duty], leave: [Leave] = []) -> Review {
-  plan = Plan { period, duties, leave }
-  Review.of(plan, writers.write_new(plan).entries, writers.write_old(plan).entries)
+  review_plan(Plan { period, duties, leave })
 }
 
 test "a span names its last day only if it runs past midnight" {
@@ -97,4 +101,22 @@ test "leave in other weeks adds both sections, and needs no attention" {
   review = review_of(Period.new(date(3, 1), 1), [sundays(4, 2)], [leave])
   expect review.is_all_clear()
   expect report(review).contains("Handed over: none\n\nWorking on leave: none\n")
+}
+
+test "a stand-in's clash needs attention, and their new duty has no hours in the old roster" {
+  review = review_plan(Plan {
+    period: Period.new(date(3, 1), 1),
+    duties: [sundays(4, 2), Duty { ..sundays(5, 2), assistant: "Paolo", client: "Brill" }],
+    handovers: [maria_to_paolo],
+    ranks,
+  })
+
+  expect not review.is_all_clear()
+  expect report(review).contains(
+    "Handed over:\n  Maria to Paolo for all clients, 2027-03-01 to 2027-03-31: 02:00 hours\n\n"
+      + "Working on leave: none\n\n"
+      + "New clashes:\n  Paolo for Brill and Acme: Sun 2027-03-07 18:00 to 19:00\n"
+  )
+
+  expect report(review).contains("Paolo for Acme: 02:00 hours, and 00:00 in the old roster\n")
 }

@@ -1,17 +1,21 @@
 // Gathers what a person needs to know before they use the new roster.
 import ./clashes { Clash, Compared, find_clashes, is_listed }
 import ./flags { Flag, find_flags }
+import ./handover { Handover }
 import ./leave { work_on_leave }
 import ./period { Period }
 import ./plan { Plan }
 import ./roster { Entry }
 import ./spans { Span }
 
-// `duties`, `flags` and `on_leave` have an item for each of the plan's duties.
+// `duties`, `flags` and `on_leave` have an item for each of the new roster's duties, and `moved`
+// has one for each handover.
 pub data Review {
   period: Period,
   duties: List<Compared>,
   flags: List<List<Flag>>,
+  handovers: List<Handover>,
+  moved: List<Size>,
   has_leave: Bool,
   on_leave: List<List<Span>>,
   created: List<Clash>,
@@ -26,8 +30,11 @@ pub spec fn is_double_booked(entries: [Entry], first: Int, second: Int, slot: In
     and entries[second].coverage.get(slot) == true
 }
 
-pub fn Review.of(plan: Plan, by_new: [Entry], by_old: [Entry]) -> Review {
-  require by_new.size == plan.duties.size, by_old.size == plan.duties.size
+// Both rosters begin with the plan's duties. Any more in the new one were made for stand-ins, so
+// they have no flags, and no hours in the old one.
+pub fn Review.of(plan: Plan, by_new: [Entry], by_old: [Entry], moved: [Size]) -> Review {
+  require by_new.size >= plan.duties.size, by_old.size == plan.duties.size
+  require moved.size == plan.handovers.size
   require every entry in by_new { entry.coverage.size == plan.period.slots() }
   require every entry in by_old { entry.coverage.size == plan.period.slots() }
 
@@ -73,26 +80,33 @@ pub fn Review.of(plan: Plan, by_new: [Entry], by_old: [Entry]) -> Review {
   }
 
   // The report takes its names and dates from these, and only shows the flags of these duties.
-  claim result.period == plan.period and result.duties.size == plan.duties.size
+  claim result.period == plan.period and result.duties.size == by_new.size
   claim every at, duty in result.duties {
     duty.assistant == by_new[at].assistant and duty.client == by_new[at].client
   }
 
-  claim result.flags.size == plan.duties.size
+  claim result.flags.size == by_new.size
   claim every at, duty in plan.duties { result.flags[at] == find_flags(duty, plan.period) }
+  claim every at in plan.duties.size..by_new.size { result.flags[at].is_empty() }
 
-  duties = List.filled_by(plan.duties.size, at => Compared {
+  slots = plan.period.slots()
+  duties = List.filled_by(by_new.size, at => Compared {
     assistant: by_new[at].assistant,
     client: by_new[at].client,
     by_new: by_new[at].coverage,
-    by_old: by_old[at].coverage,
+    by_old: if at < by_old.size { by_old[at].coverage } else { List.filled(slots, false) },
   })
 
-  slots = plan.period.slots()
+  flags = List.filled_by(by_new.size, at => {
+    if plan.duties.get(at) is some(duty) { find_flags(duty, plan.period) } else { List<Flag>() }
+  })
+
   Review {
     period: plan.period,
     duties,
-    flags: plan.duties.map(duty => find_flags(duty, plan.period)),
+    flags,
+    handovers: plan.handovers,
+    moved,
     has_leave: not plan.leave.is_empty(),
     on_leave: by_new.map(entry => work_on_leave(entry, plan.leave, plan.period)),
     created: find_clashes(duties, slots, :created),

@@ -1,6 +1,7 @@
 // Runs the old writer and the new one, and reads what each wrote with the old reader.
 import time
 import ./duty { Duty }
+import ./handover { Doubled, Staffing, hand_over }
 import ./old_system { FixedDuty, FixedHours, OldSystem, ReadDuty }
 import ./period { Period }
 import ./placement { Collision, Coverage, needs_slot_twice, place }
@@ -11,31 +12,51 @@ import ./roster { Entry, Roster }
 // A roster file's text, and what the old reader sees in it. Only `read_back` makes one.
 pub type Written { pub readonly text: Text, pub readonly entries: List<Entry> }
 
+// `moved` has the number of quarter hours that each of the plan's handovers moved.
+pub data NewRoster { written: Written, moved: List<Size> }
+
 // The plan has a decision that can't be carried out.
 pub data BadDecision { message: Text }
+
+// The plan's handovers would leave a client an assistant short.
+pub data BadHandover { message: Text }
 
 // The old reader doesn't see what a writer meant, so one of them has a bug.
 pub data Misread { reason: Text }
 
-pub fn write_new(plan: Plan) -> Written {
+pub fn write_new(plan: Plan) -> NewRoster {
   // Outside what a table covers, it may lack a change, which would move hours and hide clashes.
   proved require plan.is_covered()
 
-  // The old reader sees each duty just as it was placed. That's checked on every call.
-  claim if succeeds { holds_placed_hours(result.entries, plan) }
-  claim if succeeds { OldSystem.read_roster(text: result.text) returned _ }
-  claim if succeeds { read_back(_, plan.period) returned result }
+  // The old reader sees each duty just as it was placed and handed over. That's checked on every
+  // call.
+  claim if succeeds {
+    Staffing { entries: result.written.entries, moved: result.moved }
+      == hand_over(placed_entries(plan), plan.handovers, plan.period, plan.ranks)
+  }
+
+  claim if succeeds { OldSystem.read_roster(text: result.written.text) returned _ }
+  claim if succeeds { read_back(_, plan.period) returned result.written }
 
   // A decision is only blamed if its duty can't be placed.
   claim if fails BadDecision(_) { has_collision(plan) }
 
-  roster = Roster { period: plan.period, entries: placed_entries(plan) }
+  placed = placed_entries(plan)
+  staffing = hand_over(placed, plan.handovers, plan.period, plan.ranks) catch Doubled(e) {
+    time_taken = quarters.local_text(plan.period.manila_start() + e.slot)
+    fail BadHandover {
+      message: "after the handovers, {e.stand_in} would work twice for {e.client} "
+        + "at {time_taken} in Manila",
+    }
+  }
+
+  roster = Roster { period: plan.period, entries: staffing.entries }
   written = read_back(roster.text(), plan.period)
   if written.entries != roster.entries {
     fail Misread { reason: "it sees other hours than the new writer wrote" }
   }
 
-  written
+  NewRoster { written, moved: staffing.moved }
 }
 
 pub spec fn holds_placed_hours(entries: [Entry], plan: Plan) -> Bool {

@@ -1,6 +1,6 @@
 import ./clock { ClockTable }
 import ./duty { WeeklyShift }
-import ./examples { all_2027, date, spring_week, sundays }
+import ./examples { all_2027, date, maria_to_paolo, ranks, spring_week, sundays }
 import ./old_system { Shift, Unreadable }
 import ./quarters { Offset }
 
@@ -21,7 +21,7 @@ test "where a clock never changes, the two writers agree" (
   }
 
   plan = Plan { period: Period.new(date(3, 8), 2), duties: [duty] }
-  expect write_new(plan).entries == write_old(plan).entries
+  expect write_new(plan).written.entries == write_old(plan).entries
 }
 
 test "a decision that would lose a quarter hour is refused" {
@@ -32,6 +32,20 @@ test "a decision that would lose a quarter hour is refused" {
     message: "a decision moves a skipped time to Sun 2027-03-14 15:00 in Manila, "
       + "when Maria already works for Acme",
   }
+}
+
+test "a handover that would lose a quarter hour is refused" {
+  duties = [sundays(8, 2), Duty { ..sundays(9, 2), assistant: "Paolo" }]
+  plan = Plan { period: spring_week, duties, handovers: [maria_to_paolo], ranks }
+  expect write_new(plan) fails BadHandover {
+    message: "after the handovers, Paolo would work twice for Acme "
+      + "at Sun 2027-03-14 21:00 in Manila",
+  }
+}
+
+test "the old writer knows nothing of handovers" {
+  plan = Plan { period: spring_week, duties: [sundays(8, 2)], ranks }
+  expect write_old(Plan { ..plan, handovers: [maria_to_paolo] }) == write_old(plan)
 }
 
 fn maria_reads(shifts: [Shift]) -> List<ReadDuty> {
