@@ -61,12 +61,23 @@ data PlanInput is Json {
   clients: List<Client>,
   bookings: List<Booking>,
   decisions: List<Decision> = [],
+  handovers: List<HandoverInput> = [],
   leave: List<LeaveInput> = [],
 }
 
 data Client { name: Name, zone: Text, holidays: List<time.Date> = [], old_offset: UtcOffset? }
 data Booking { assistant: Name, client: Name, days: Days, from: ClockTime, to: ClockTime }
 data Decision { assistant: Name, client: Name, date: time.Date, choice: Choice }
+
+data HandoverInput {
+  assistant: Name,
+  stand_in: Name,
+  client: Name?,
+  first: time.Date,
+  last: time.Date,
+  from: ClockTime?,
+  to: ClockTime?,
+}
 
 data LeaveInput {
   assistant: Name,
@@ -128,8 +139,9 @@ fn plan_of(input: PlanInput, clocks: Map<Text, ClockTable>) -> Plan {
     fail BadInput { message: e.message }
   }
 
+  client_names = input.clients.map(client => client.name)
   check_distinct("assistants", input.assistants)
-  check_distinct("clients", input.clients.map(client => client.name))
+  check_distinct("clients", client_names)
   for index, client in input.clients {
     if not clocks.has(client.zone) {
       refuse("clients", index, "there's no clock table for {json.quote(client.zone)}")
@@ -138,12 +150,20 @@ fn plan_of(input: PlanInput, clocks: Map<Text, ClockTable>) -> Plan {
 
   var duties = book_duties(input, clocks)
   record_decisions(edit duties, input.decisions)
+  handovers = read_handovers(input, duties)
   leave = read_leave(input)
 
   zones = short_zones(input, clocks, period)
   if not zones.is_empty() { fail Uncovered { period, zones } }
 
-  Plan { period, duties: duties.values(), leave }
+  ranks = Ranks { assistants: positions(input.assistants), clients: positions(client_names) }
+  Plan { period, duties: duties.values(), handovers, leave, ranks }
+}
+
+fn positions(names: [Name]) -> Map<Text, Int> {
+  var found = Map<Text, Int>()
+  for at, name in names { found[name] = at }
+  found
 }
 
 // True if the booking has this shift. A shift lasts a day at most, so its two ends fix its length.
@@ -395,6 +415,42 @@ fn window_of(first: time.Date, last: time.Date, from: ClockTime?, to: ClockTime?
   }
 
   Window { first, last, start, length: length_between(start, end) }
+}
+
+fn read_handovers(input: PlanInput, duties: Duties) -> List<Handover> {
+  assistants = Set.of(input.assistants)
+  clients = Set.of(input.clients.map(client => client.name))
+  var handovers = List<Handover>()
+  for index, given in input.handovers {
+    HandoverInput { assistant, stand_in, client, .. } = given
+    for name in [assistant, stand_in] {
+      if not assistants.has(name) {
+        refuse("handovers", index, "{name} isn't one of the assistants")
+      }
+    }
+
+    if stand_in == assistant {
+      refuse("handovers", index, "{assistant} can't be their own stand-in")
+    }
+
+    if client is some(name) {
+      if not clients.has(name) {
+        refuse("handovers", index, "{name} isn't one of the clients")
+      }
+
+      if not duties.has((assistant, name)) {
+        refuse("handovers", index, "{assistant} has no booking with {name}")
+      }
+    }
+
+    window = window_of(given.first, given.last, given.from, given.to) catch e {
+      refuse("handovers", index, e.message)
+    }
+
+    handovers.push(Handover { assistant, stand_in, client, window })
+  }
+
+  handovers
 }
 
 fn read_leave(input: PlanInput) -> List<Leave> {
