@@ -6,7 +6,8 @@ import server/scenarios {
 }
 import ./model { Outcome, predict }
 import ./odd_agencies {
-  client_names, clocks_file, draw_agency, draw_agency_with_any_covers, plan_file,
+  client_names, clocks_file, draw_agency, draw_agency_with_any_covers, draw_agency_with_stand_ins,
+  plan_file,
 }
 import ./old_system { OldSystem }
 
@@ -701,5 +702,16 @@ test "whatever the tables cover, a roster is refused just when the model's is" (
 
     named_zones = client_names.filter(name => stderr.contains(json.quote(name)))
     expect Set.of(named_zones) == agency.uncovered_clients()
+  })
+}
+
+test "with any handovers and leave, the outcome is the model's" (seed: u64) with scenarios {
+  agency = draw_agency_with_stand_ins(seed)
+  with_example(() => {
+    write_file("plan", plan_file(agency))
+    write_file("clocks", clocks_file(agency))
+    CommandResult { exit_code, stdout, .. } = run_command("plan clocks out")
+    expect Outcome { exit_code, report: stdout, roster: read_file("out/roster.txt") }
+      == predict(agency)
   })
 }

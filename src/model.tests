@@ -14,7 +14,22 @@ pub data Pair {
   decisions: Map<Int, Text>,
 }
 
-pub data Agency { first_day: Int, weeks: Int, pairs: List<Pair> }
+// `times` has `from` and `to`.
+pub data Dates { first: Int, last: Int, times: (Int, Int)? }
+pub data Handover { assistant: Text, stand_in: Text, client: Text?, dates: Dates }
+pub data Leave { assistant: Text, dates: Dates }
+
+// `assistants` and `clients` have the names in the order that the plan lists them.
+pub data Agency {
+  first_day: Int,
+  weeks: Int,
+  assistants: List<Text>,
+  clients: List<Text> = [],
+  pairs: List<Pair> = [],
+  handovers: List<Handover> = [],
+  leave: List<Leave> = [],
+}
+
 pub data Outcome { exit_code: Int, report: Text, roster: Text? }
 
 pub fn date_of(day: Int) -> time.Date { time.Date.from_day_number(day) }
@@ -93,6 +108,56 @@ fn work_out(agency: Agency, pair: Pair) -> Worked {
   worked
 }
 
+// Only the instant's own date in Manila, or the one before, can have started a time that has it.
+fn Dates.has(self, instant: Int) -> Bool {
+  (day, quarter) = ((instant + 32).floor_div(96), (instant + 32).floor_mod(96))
+  (has_today, has_yesterday) = (@first <= day <= @last, @first <= day - 1 <= @last)
+  (from, to) = @times else return has_today
+  if to > from { return has_today and from <= quarter < to }
+  (has_today and quarter >= from) or (has_yesterday and quarter < to)
+}
+
+// Returns the position of the handover that gets this quarter hour of a pair's.
+fn Agency.taker(self, pair: Pair, instant: Int) -> Int? {
+  @handovers.find_where(handover => {
+    handover.assistant == pair.assistant
+      and (handover.client else pair.client.name) == pair.client.name
+      and handover.dates.has(instant)
+  })
+}
+
+fn Agency.worker(self, pair: Pair, instant: Int) -> Text {
+  @taker(pair, instant).map(at => @handovers[at].stand_in) else pair.assistant
+}
+
+// Returns the instants at which this assistant works for this client in the end, whoever was
+// booked.
+fn final_instants(agency: Agency, booked: [Worked], assistant: Str, client: Str) -> List<Int> {
+  booked
+    .filter(worked => worked.pair.client.name == client)
+    .flat_map(worked => worked.by_new.filter(at => agency.worker(worked.pair, at) == assistant))
+    .sorted()
+}
+
+fn after_handovers(agency: Agency, booked: [Worked]) -> List<Worked> {
+  var all = booked.map(worked => Worked {
+    ..worked,
+    by_new: final_instants(agency, booked, worked.pair.assistant, worked.pair.client.name),
+  })
+
+  for assistant in agency.assistants {
+    for client in agency.clients {
+      of_client = agency.pairs.filter(pair => pair.client.name == client)
+      by_new = final_instants(agency, booked, assistant, client)
+      if by_new.is_empty() or of_client.any(pair => pair.assistant == assistant) { continue }
+      pair = Pair { assistant, client: of_client[0].client, bookings: [], decisions: Map() }
+      all.push(Worked { pair, by_new, by_old: [], flagged: [] })
+    }
+  }
+
+  all
+}
+
 fn both(one: [Int], other: [Int]) -> List<Int> { Set.of(one).intersection(Set.of(other)).keys() }
 fn without(one: [Int], other: [Int]) -> List<Int> { Set.of(one).difference(Set.of(other)).keys() }
 
@@ -122,6 +187,19 @@ fn Worked.flag_lines(self, is_decided: Bool) -> List<Text> {
     times = stretches(flags.map(flag => flag.local), 0).map(((_, text)) => text).join(" and ")
     "{@names()}: the client's {times} {key.1}"
   })
+}
+
+fn handover_line(agency: Agency, booked: [Worked], position: Int) -> Text {
+  Handover { assistant, stand_in, client, dates } = agency.handovers[position]
+  moved = booked.sum(worked => worked.by_new.count(at => agency.taker(worked.pair, at) == position))
+  "{assistant} to {stand_in} for {client else "all clients"}, "
+    + "{date_of(dates.first)} to {date_of(dates.last)}: {clock_text(moved)} hours"
+}
+
+fn Worked.leave_lines(self, agency: Agency) -> List<Text> {
+  own = agency.leave.filter(leave => leave.assistant == @pair.assistant)
+  times = @by_new.filter(at => own.any(leave => leave.dates.has(at)))
+  stretches(times, 32).map(((_, text)) => "{@names()}: {text}")
 }
 
 // `pick` is given when two pairs overlap in the new roster, and when in the old one.
@@ -173,21 +251,27 @@ pub fn Agency.uncovered_clients(self) -> Set<Text> {
 }
 
 pub fn predict(agency: Agency) -> Outcome {
-  all = agency.pairs.map(pair => work_out(agency, pair))
+  booked = agency.pairs.map(pair => work_out(agency, pair))
+  all = after_handovers(agency, booked)
   if not agency.uncovered_clients().is_empty()
-      or all.any(worked => Set.of(worked.by_new).size < worked.by_new.size) {
+      or (booked + all).any(worked => Set.of(worked.by_new).size < worked.by_new.size) {
     return Outcome { exit_code: 2, report: "", roster: none }
   }
 
   to_decide = all.flat_map(worked => worked.flag_lines(false))
   created = clash_lines(all, (in_new, in_old) => without(in_new, in_old))
   existing = clash_lines(all, (in_new, in_old) => both(in_new, in_old))
+  handed_over = List.filled_by(agency.handovers.size, at => handover_line(agency, booked, at))
+  on_leave = all.flat_map(worked => worked.leave_lines(agency))
+  has_entries = agency.handovers.size + agency.leave.size > 0
 
   monday = date_of(agency.first_day)
   var report = "Roster of {agency.weeks.with_noun("week", "weeks")} from {monday}, in Manila time\n"
   for (title, lines) in [
     ("To decide", to_decide),
     ("Decided", all.flat_map(worked => worked.flag_lines(true))),
+    ("Handed over", handed_over),
+    ("Working on leave", on_leave),
     ("New clashes", created),
     ("Clashes in both rosters", existing),
     (
@@ -196,13 +280,14 @@ pub fn predict(agency: Agency) -> Outcome {
     ),
     ("Hours that differ from the old roster", all.flat_map(worked => worked.difference_lines())),
   ] {
+    if title is ("Handed over" | "Working on leave") and not has_entries { continue }
     report.add("\n{title}:{if lines.is_empty() { " none" } else { "" }}\n")
     for line in lines { report.add("  {line}\n") }
   }
 
   duties = all.map(worked => worked.roster_lines(agency)).join("")
   Outcome {
-    exit_code: if (to_decide + created + existing).is_empty() { 0 } else { 1 },
+    exit_code: if (to_decide + on_leave + created + existing).is_empty() { 0 } else { 1 },
     report,
     roster: "ROSTER\t{monday}\t{agency.weeks}\n{duties}END\n",
   }

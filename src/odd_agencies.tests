@@ -3,7 +3,7 @@
 import json
 import random { Rng }
 import time
-import ./model { Agency, Booking, Client, Pair, Zone, clock_text, date_of }
+import ./model { Agency, Booking, Client, Dates, Handover, Leave, Pair, Zone, clock_text, date_of }
 
 const first_date = time.Date { year: 0, month: 1, day: 1 }.day_number()
 const last_date = time.Date { year: 9999, month: 12, day: 31 }.day_number()
@@ -79,7 +79,7 @@ pub fn draw_agency(seed: u64) -> Agency {
   weeks = 1 + rng.below(3)
   latest = last_monday - 7 * (weeks - 1)
   first_day = pick(edit rng, [first_monday, monday_before_1970, monday_in_2027, latest])
-  var agency = Agency { first_day, weeks, pairs: [] }
+  var agency = Agency { first_day, weeks, assistants }
 
   for name in client_names {
     zone = draw_zone(edit rng, agency)
@@ -93,6 +93,7 @@ pub fn draw_agency(seed: u64) -> Agency {
       dates = draw_dates(edit rng, agency, 1 + rng.below(2))
       decisions = Map.of(dates, day => (day, choices[rng.below(6)]))
       agency.pairs.push(Pair { assistant, client, bookings, decisions })
+      agency.clients.push_unique(name)
     }
   }
 
@@ -118,6 +119,53 @@ pub fn draw_agency_with_any_covers(seed: u64) -> Agency {
   agency
 }
 
+fn draw_entry_dates(edit rng: Rng, agency: Agency) -> Dates {
+  day = agency.first_day - 2 + rng.below(7 * agency.weeks + 4)
+  Booking { from, to, .. } = draw_booking(edit rng)
+  Dates {
+    first: pick(edit rng, [day, day - rng.below(8), first_date]),
+    last: pick(edit rng, [day, day + rng.below(8), last_date]),
+    times: if rng.below(3) == 0 { none } else { some((from, to)) },
+  }
+}
+
+fn draw_handover(edit rng: Rng, agency: Agency) -> Handover {
+  assistant = assistants[rng.below(assistants.size)]
+  others = agency.assistants.filter(name => name != assistant)
+  clients = agency.pairs.filter(pair => pair.assistant == assistant).map(pair => pair.client.name)
+  Handover {
+    assistant,
+    stand_in: others[rng.below(others.size)],
+    client: if rng.below(2) == 0 { rng.choice(clients) } else { none },
+    dates: draw_entry_dates(edit rng, agency),
+  }
+}
+
+// Draws an agency with handovers, swaps and leave. Two of its assistants have no bookings, and the
+// names are listed in any order.
+pub fn draw_agency_with_stand_ins(seed: u64) -> Agency {
+  var agency = draw_agency(seed), rng = random.new(~seed)
+  agency.assistants.extend(["Spare", "none"])
+  rng.shuffle(edit agency.assistants)
+  rng.shuffle(edit agency.clients)
+
+  for _ in 0..rng.below(5) {
+    handover = draw_handover(edit rng, agency)
+    agency.handovers.push(handover)
+    if rng.below(3) == 0 {
+      (assistant, stand_in) = (handover.stand_in, handover.assistant)
+      agency.handovers.push(Handover { ..handover, assistant, stand_in, client: none })
+    }
+  }
+
+  for _ in 0..rng.below(4) {
+    assistant = agency.assistants[rng.below(agency.assistants.size)]
+    agency.leave.push(Leave { assistant, dates: draw_entry_dates(edit rng, agency) })
+  }
+
+  agency
+}
+
 fn list(items: [Text]) -> Text { "[{items.join(", ")}]" }
 fn quoted(items: [Text]) -> Text { list(items.map(item => json.quote(item))) }
 
@@ -130,7 +178,8 @@ fn moment_text(at: Int) -> Text {
 }
 
 fn clients_of(agency: Agency) -> List<Client> {
-  Map.of(agency.pairs, pair => (pair.client.name, pair.client)).values()
+  by_name = Map.of(agency.pairs, pair => (pair.client.name, pair.client))
+  agency.clients.map(name => by_name[name])
 }
 
 // Each client has a zone of the same name.
@@ -147,6 +196,22 @@ pub fn clocks_file(agency: Agency) -> Text {
   })
 
   "\{{zones.join(", ")}}"
+}
+
+fn dates_fields(dates: Dates) -> Text {
+  days = "\"first\": \"{date_of(dates.first)}\", \"last\": \"{date_of(dates.last)}\""
+  (from, to) = dates.times else return days
+  "{days}, \"from\": \"{clock_text(from)}\", \"to\": \"{clock_text(to)}\""
+}
+
+fn handover_text(handover: Handover) -> Text {
+  client = handover.client.map(name => "\"client\": {json.quote(name)}, ") else ""
+  "\{\"assistant\": {json.quote(handover.assistant)}, "
+    + "\"stand_in\": {json.quote(handover.stand_in)}, {client}{dates_fields(handover.dates)}}"
+}
+
+fn leave_text(leave: Leave) -> Text {
+  "\{\"assistant\": {json.quote(leave.assistant)}, {dates_fields(leave.dates)}}"
 }
 
 pub fn plan_file(agency: Agency) -> Text {
@@ -175,10 +240,12 @@ pub fn plan_file(agency: Agency) -> Text {
     \{
       "first_week": "{date_of(agency.first_day)}",
       "weeks": {agency.weeks},
-      "assistants": {quoted(assistants)},
+      "assistants": {quoted(agency.assistants)},
       "clients": {list(clients)},
       "bookings": {list(bookings)},
-      "decisions": {list(decisions)}
+      "decisions": {list(decisions)},
+      "handovers": {list(agency.handovers.map(handover_text))},
+      "leave": {list(agency.leave.map(leave_text))}
     }
     """
 }
