@@ -5,6 +5,7 @@ import json
 import os
 import subprocess
 import sys
+from datetime import date, timedelta
 from pathlib import Path
 
 ASSISTANTS = int(sys.argv[1]) if len(sys.argv) > 1 else 500
@@ -37,6 +38,23 @@ assert run.stdout.count("780:00 hours, and 780:00 in the old roster") == 3 * ASS
 
 # New York is on summer time while London isn't for two weeks in March, and one in November.
 assert run.stdout.count("for London and New York") == 15 * ASSISTANTS
+
+# Everyone is on leave each Friday, with an entry for each. A stand-in covers all but the last.
+fridays = [str(date(2027, 1, 8) + timedelta(weeks=week)) for week in range(52)]
+stand_ins = {name: f"Stand-in of {name}" for name in plan["assistants"]}
+leave = [{"assistant": name, "first": day, "last": day} for name in stand_ins for day in fridays]
+handovers = [{**entry, "stand_in": stand_ins[entry["assistant"]]} for entry in leave if entry["first"] != fridays[-1]]
+everyone = [*stand_ins, *stand_ins.values()]
+Path("plan.json").write_text(json.dumps({**plan, "assistants": everyone, "handovers": handovers, "leave": leave}))
+run = subprocess.run(run.args, capture_output=True, text=True)
+
+assert (run.returncode, run.stderr) == (1, ""), run.stderr
+assert run.stdout.count(": 09:00 hours\n") == 51 * ASSISTANTS
+assert run.stdout.count("153:00 hours, and 00:00 in the old roster") == 3 * ASSISTANTS
+
+# In winter, New York's shifts cross Manila's midnight, so Friday has a part of two of them.
+on_leave = run.stdout.partition("Working on leave:\n")[2].partition("\n\n")[0].splitlines()
+assert len(on_leave) == 4 * ASSISTANTS and all("Fri 2027-12-31" in line for line in on_leave)
 
 # A mistyped number of weeks is refused before any of them is worked out, which would take hours.
 Path("plan.json").write_text(json.dumps({**plan, "weeks": 52000}))
