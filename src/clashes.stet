@@ -51,6 +51,17 @@ fn clash_spans(one: Compared, other: Compared, slots: Size, status: Status) -> L
   }))
 }
 
+fn Compared.is_busy(self, slot: Size) -> Bool { @by_new[slot] or @by_old[slot] }
+
+fn Compared.busy_slots(self) -> List<Size> {
+  var busy = List<Size>()
+  for slot in 0..@by_new.size {
+    if @is_busy(slot) { busy.push(slot) }
+  }
+
+  busy
+}
+
 pub fn find_clashes(duties: [Compared], slots: Size, status: Status) -> List<Clash> {
   require every duty in duties { duty.by_new.size == slots and duty.by_old.size == slots }
 
@@ -80,8 +91,11 @@ pub fn find_clashes(duties: [Compared], slots: Size, status: Status) -> List<Cla
 
   var found = List<Clash>()
   for first, one in duties {
+    // A stand-in may have hundreds of duties with a few hours each, so those are tried first.
+    busy = one.busy_slots()
     for second in first + 1..duties.size {
       if one.assistant != duties[second].assistant { continue }
+      if not busy.any(slot => duties[second].is_busy(slot)) { continue }
       times = clash_spans(one, duties[second], slots, status)
       if not times.is_empty() { found.push(Clash { first, second, spans: times }) }
     }
