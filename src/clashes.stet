@@ -54,6 +54,10 @@ fn clash_spans(one: Compared, other: Compared, slots: Size, status: Status) -> L
 fn Compared.is_busy(self, slot: Size) -> Bool { @by_new[slot] or @by_old[slot] }
 
 fn Compared.busy_slots(self) -> List<Size> {
+  require @by_new.size == @by_old.size
+
+  claim every slot: Size { result.has(slot) == (slot < @by_new.size and @is_busy(slot)) }
+
   var busy = List<Size>()
   for slot in 0..@by_new.size {
     if @is_busy(slot) { busy.push(slot) }

@@ -1,21 +1,48 @@
 // Finds the work that a roster gives someone who is on leave.
 import ./period { Period }
 import ./roster { Entry }
-import ./spans { Span }
+import ./spans { Span, covers }
 import ./window { Window }
 
 pub data Leave { assistant: Text, window: Window }
 
+pub spec fn works_on_leave(entry: Entry, leave: [Leave], period: Period, slot: Int) -> Bool {
+  entry.coverage.get(slot) == true and any absence in leave {
+    absence.assistant == entry.assistant and absence.window.has(period, slot)
+  }
+}
+
 pub fn work_on_leave(entry: Entry, leave: [Leave], period: Period) -> List<Span> {
   require entry.coverage.size == period.slots()
+
+  claim every slot: Int {
+    covers(result, slot) == works_on_leave(entry, leave, period, slot)
+  }
+
+  claim result.is_empty() or any slot in 0..period.slots() { covers(result, slot) }
 
   own_leave = leave.filter(absence => absence.assistant == entry.assistant)
   if own_leave.is_empty() { return [] }
 
   var is_worked_on_leave = List.filled(period.slots(), false)
-  for absence in own_leave {
-    for slot in absence.window.slots(period) { is_worked_on_leave[slot] = entry.coverage[slot] }
+  for at, absence in own_leave {
+    invariant every slot in 0..period.slots() {
+      is_worked_on_leave[slot] == works_on_leave(entry, own_leave[..at], period, slot)
+    }
+
+    slots = absence.window.slots(period)
+    spec before = is_worked_on_leave
+    for done, slot in slots {
+      invariant every other in 0..period.slots() {
+        is_worked_on_leave[other]
+          == (before[other] or (entry.coverage[other] and slots[..done].has(other)))
+      }
+
+      if entry.coverage[slot] { is_worked_on_leave[slot] = true }
+    }
   }
 
-  spans.runs(is_worked_on_leave)
+  found = spans.runs(is_worked_on_leave)
+  prove if found.size > 0 { covers(found, found[0].start) }
+  found
 }

@@ -10,7 +10,7 @@ import ./clock_file { BadInput, read_clocks }
 import ./flags { find_flags }
 import ./plan { Plan, read_plan }
 import ./report { report }
-import ./review { Review, is_double_booked }
+import ./review { Review, has_work_on_leave, is_double_booked }
 import ./writers { BadDecision, BadHandover, Misread, Written }
 
 // Turns clients' local hours into a roster of Manila weeks.
@@ -103,6 +103,13 @@ fn run(options: Options) -> u8 {
       every duty in plan.duties {
         every flag in find_flags(duty, plan.period) { flag.decision is not none }
       }
+    }
+  }
+
+  // Nor does it if its roster has someone at work on their leave.
+  claim if succeeds and result == 0 {
+    any writers.write_new(plan) returned roster {
+      not has_work_on_leave(roster.written.entries, plan)
     }
   }
 

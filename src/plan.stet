@@ -126,6 +126,10 @@ fn plan_of(input: PlanInput, clocks: Map<Text, ClockTable>) -> Plan {
     }
   }
 
+  // No handover or leave is lost, changed or reordered.
+  claim if succeeds { are_handovers(result.handovers, input.handovers) }
+  claim if succeeds { is_leave(result.leave, input.leave) }
+
   // No clash can hide behind two spellings of an assistant's name.
   claim if succeeds {
     every one in result.duties {
@@ -406,7 +410,24 @@ table BadWindow | message: Str {
   one_time      | "from and to must be given together"
 }
 
+spec fn is_window(
+  window: Window,
+  first: time.Date,
+  last: time.Date,
+  from: ClockTime?,
+  to: ClockTime?,
+) -> Bool {
+  window.first == first and window.last == last and match (from, to) {
+    (some(opens), some(closes)) => opens.ms_since_midnight() == window.start * 900_000
+      and closes.ms_since_midnight() == (window.start + window.length) % 96 * 900_000
+    (none, none) => window.start == 0 and window.length == 96
+    else => false
+  }
+}
+
 fn window_of(first: time.Date, last: time.Date, from: ClockTime?, to: ClockTime?) -> Window {
+  claim if succeeds { is_window(result, first, last, from, to) }
+
   if last.day_number() < first.day_number() { fail BadWindow.backward }
   (start, end) = match (from, to) {
     (some(opens), some(closes)) => (quarter_of(opens), quarter_of(closes))
@@ -417,7 +438,23 @@ fn window_of(first: time.Date, last: time.Date, from: ClockTime?, to: ClockTime?
   Window { first, last, start, length: length_between(start, end) }
 }
 
+spec fn are_handovers(handovers: [Handover], inputs: [HandoverInput]) -> Bool {
+  handovers.size == inputs.size and every at, given in inputs {
+    handovers[at].assistant == given.assistant
+      and handovers[at].stand_in == given.stand_in
+      and handovers[at].client == given.client
+      and is_window(handovers[at].window, given.first, given.last, given.from, given.to)
+  }
+}
+
 fn read_handovers(input: PlanInput, duties: Duties) -> List<Handover> {
+  claim if succeeds { are_handovers(result, input.handovers) }
+
+  // Under another spelling, a stand-in's clashes would be missed.
+  claim if succeeds {
+    every given in input.handovers { input.assistants.has(given.stand_in) }
+  }
+
   assistants = Set.of(input.assistants)
   clients = Set.of(input.clients.map(client => client.name))
   var handovers = List<Handover>()
@@ -453,7 +490,21 @@ fn read_handovers(input: PlanInput, duties: Duties) -> List<Handover> {
   handovers
 }
 
+spec fn is_leave(leave: [Leave], inputs: [LeaveInput]) -> Bool {
+  leave.size == inputs.size and every at, given in inputs {
+    leave[at].assistant == given.assistant
+      and is_window(leave[at].window, given.first, given.last, given.from, given.to)
+  }
+}
+
 fn read_leave(input: PlanInput) -> List<Leave> {
+  claim if succeeds { is_leave(result, input.leave) }
+
+  // Under another spelling, the assistant's work would be missed.
+  claim if succeeds {
+    every given in input.leave { input.assistants.has(given.assistant) }
+  }
+
   assistants = Set.of(input.assistants)
   var leave = List<Leave>()
   for index, given in input.leave {

@@ -20,6 +20,13 @@ pub fn report(review: Review) -> Text {
     every span in clash.spans { result.contains(clash_line(review, clash, span)) }
   }
 
+  // So is every stretch of work on leave.
+  claim if review.has_leave {
+    every at, duty in review.duties {
+      every span in review.on_leave[at] { result.contains(leave_line(review.period, duty, span)) }
+    }
+  }
+
   weeks = review.period.weeks.with_noun("week", "weeks")
   var parts: List<Text> = [
     "Roster of {weeks} from {review.period.monday(0)}, in Manila time\n",
@@ -149,6 +156,10 @@ pub fn leave_line(period: Period, duty: Compared, span: Span) -> Text {
 }
 
 fn leave_lines(review: Review) -> List<Text> {
+  claim every at, duty in review.duties {
+    every span in review.on_leave[at] { result.has(leave_line(review.period, duty, span)) }
+  }
+
   var lines = List<Text>()
   for at, duty in review.duties {
     for span in review.on_leave[at] { lines.push(leave_line(review.period, duty, span)) }

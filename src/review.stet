@@ -2,11 +2,11 @@
 import ./clashes { Clash, Compared, find_clashes, is_listed }
 import ./flags { Flag, find_flags }
 import ./handover { Handover }
-import ./leave { work_on_leave }
+import ./leave { work_on_leave, works_on_leave }
 import ./period { Period }
 import ./plan { Plan }
 import ./roster { Entry }
-import ./spans { Span }
+import ./spans { Span, covers }
 
 // `duties`, `flags` and `on_leave` have an item for each of the new roster's duties, and `moved`
 // has one for each handover.
@@ -28,6 +28,12 @@ pub spec fn is_double_booked(entries: [Entry], first: Int, second: Int, slot: In
     and entries[first].assistant == entries[second].assistant
     and entries[first].coverage.get(slot) == true
     and entries[second].coverage.get(slot) == true
+}
+
+pub spec fn has_work_on_leave(entries: [Entry], plan: Plan) -> Bool {
+  any entry in entries {
+    any slot: Int { works_on_leave(entry, plan.leave, plan.period, slot) }
+  }
 }
 
 // Both rosters begin with the plan's duties. Any more in the new one were made for stand-ins, so
@@ -69,11 +75,20 @@ pub fn Review.of(plan: Plan, by_new: [Entry], by_old: [Entry], moved: [Size]) ->
     }
   }
 
+  // All work on leave is listed, whether it's the assistant's own or received, and no other work.
+  claim result.on_leave.size == by_new.size and every at, entry in by_new {
+    every slot: Int {
+      covers(result.on_leave[at], slot) == works_on_leave(entry, plan.leave, plan.period, slot)
+    }
+  }
+
+  claim if has_work_on_leave(by_new, plan) { result.has_leave and not result.is_all_clear() }
+
   // It only needs attention if someone is double-booked or works on leave, or a flagged time is
   // undecided.
   claim if not result.is_all_clear() {
     (any first: Int, second: Int, slot: Int { is_double_booked(by_new, first, second, slot) })
-      or (any entry in by_new { not work_on_leave(entry, plan.leave, plan.period).is_empty() })
+      or has_work_on_leave(by_new, plan)
       or any duty in plan.duties {
         any flag in find_flags(duty, plan.period) { flag.decision is none }
       }
