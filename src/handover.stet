@@ -1,5 +1,8 @@
 // Moves hours that have been placed from the booked assistants to their stand-ins.
+part handover_specs
+
 import ./period { Period }
+import ./placement { Coverage }
 import ./roster { Entry }
 import ./window { Window }
 
@@ -26,18 +29,88 @@ pub fn hand_over(
 ) -> Staffing {
   require every entry in placed { entry.coverage.size == period.slots() }
 
+  // Everyone works just the quarter hours that are due from them.
+  claim if succeeds {
+    every work: Work {
+      work.count_in(result.entries) == work.count_due(old placed, handovers, period)
+    }
+  }
+
+  // **Only who works.** In every quarter hour, each client has as many assistants as before.
+  claim if succeeds {
+    every work: Work {
+      if work.assistant is none { work.count_in(result.entries) == work.count_in(old placed) }
+    }
+  }
+
+  // **Only within its time.** At any other, nobody gains or loses work.
+  claim if succeeds {
+    every work: Work {
+      if every handover in handovers { not handover.window.has(period, work.slot) } {
+        work.count_in(result.entries) == work.count_in(old placed)
+      }
+    }
+  }
+
+  // The booked duties keep their positions, which is how they're matched with flags and old hours.
+  claim if succeeds { starts_with_duties(result.entries, old placed) }
+
+  claim if handovers.is_empty() { succeeds and result.entries == old placed }
+
+  // It's only refused if that stand-in really would work that quarter hour twice for that client.
+  claim if fails Doubled { stand_in, client, slot } {
+    Work { client, slot, assistant: stand_in }.count_due(old placed, handovers, period) >= 2
+  }
+
   // All hours are released before any are received, so none is passed on, and two people can swap.
-  var entries = placed, moves = List<Move>(), moved = List<Size>()
-  for handover in handovers {
+  var entries = placed
+  var (moves, moved) = release_all(edit entries, handovers, period)
+  moves.sort_by(move => (ranks.assistants[move.stand_in], ranks.clients[move.client]))
+  receive_all(edit entries, moves, period)
+  Staffing { entries, moved }
+}
+
+// Returns the moves, and how many quarter hours each handover released.
+fn release_all(
+  edit entries: List<Entry>,
+  handovers: [Handover],
+  period: Period,
+) -> (List<Move>, List<Size>) {
+  require every entry in entries { entry.coverage.size == period.slots() }
+
+  claim starts_with_duties(entries, old entries)
+  claim if handovers.is_empty() { entries == old entries and result.0.is_empty() }
+  claim every work: Work {
+    work.count_in(entries) + work.count_moving(result.0)
+      == work.count_due(old entries, handovers, period)
+  }
+
+  var moves = List<Move>(), moved = List<Size>()
+  for done, handover in handovers {
+    invariant every entry in entries { entry.coverage.size == period.slots() }
+    invariant is_left(entries, old entries, handovers[..done], period)
+    invariant every work: Work {
+      work.count_in(entries) + work.count_moving(moves)
+        == work.count_due(old entries, handovers[..done], period)
+    }
+
+    spec before = entries
     released = handover.release(edit entries, period)
+    prove every work: Work {
+      work.count_due(old entries, handovers[..done + 1], period)
+          - work.count_due(old entries, handovers[..done], period)
+        == work.count_in(entries)
+          - work.count_in(before)
+          + work.count_taken(before, handover, period)
+    } by {
+      one_more_handover(work, old entries, before, entries, handovers, done, period)
+    }
+
     moved.push(released.sum(move => move.slots.size))
     moves.append(released)
   }
 
-  moves.sort_by(move => (ranks.assistants[move.stand_in], ranks.clients[move.client]))
-  for move in moves { receive(edit entries, move, period) }
-
-  Staffing { entries, moved }
+  (moves, moved)
 }
 
 fn Handover.applies_to(self, entry: Entry) -> Bool {
@@ -46,36 +119,93 @@ fn Handover.applies_to(self, entry: Entry) -> Bool {
 
 // Takes the handover's hours out of the entries, with a move for each entry that had any.
 fn Handover.release(self, edit entries: List<Entry>, period: Period) -> List<Move> {
+  proved require every entry in entries { entry.coverage.size == period.slots() }
+
+  claim entries.size == (old entries).size
+  claim every at, entry in old entries { @leaves(entries[at], entry, period) }
+  claim every work: Work {
+    work.count_moving(result) == work.count_taken(old entries, self, period)
+  }
+
   in_window = @window.slots(period)
   var moves = List<Move>()
-  for edit entry in entries {
+  for at, edit entry in entries {
+    invariant every other, was in old entries {
+      if other < at { @leaves(entries[other], was, period) } else { entries[other] == was }
+    }
+
+    invariant every work: Work {
+      work.count_moving(moves) == work.count_taken((old entries)[..at], self, period)
+    }
+
     if not @applies_to(entry) { continue }
     slots = in_window.filter(slot => entry.coverage[slot])
     if slots.is_empty() { continue }
 
-    for slot in slots { entry.coverage[slot] = false }
+    set_slots(edit entry.coverage, slots, is_worked: false)
     moves.push(Move { stand_in: @stand_in, client: entry.client, slots })
   }
 
   moves
 }
 
+fn receive_all(edit entries: List<Entry>, moves: [Move], period: Period) {
+  claim if succeeds { starts_with_duties(entries, old entries) }
+  claim if moves.is_empty() { succeeds and entries == old entries }
+  claim if succeeds {
+    every work: Work {
+      work.count_in(entries) == work.count_in(old entries) + work.count_moving(moves)
+    }
+  }
+
+  claim if fails Doubled { stand_in, client, slot } {
+    work = Work { client, slot, assistant: stand_in }
+    work.count_in(old entries) + work.count_moving(moves) >= 2
+  }
+
+  for done, move in moves {
+    invariant starts_with_duties(entries, old entries)
+    invariant every work: Work {
+      work.count_in(entries) == work.count_in(old entries) + work.count_moving(moves[..done])
+    }
+
+    receive(edit entries, move, period)
+  }
+}
+
 fn receive(edit entries: List<Entry>, move: Move, period: Period) {
+  claim starts_with_duties(entries, old entries)
+  claim if succeeds {
+    every work: Work {
+      work.count_in(entries) == work.count_in(old entries) + Int(work.is_moved_by(move))
+    }
+  }
+
+  claim if fails Doubled { stand_in, client, slot } {
+    work = Work { client, slot, assistant: stand_in }
+    work.count_in(old entries) >= 1 and work.is_moved_by(move)
+  }
+
   Move { stand_in, client, slots } = move
   at = entries.find_where(entry => entry.assistant == stand_in and entry.client == client)
     else entries.size
   if at == entries.size {
-    entries.push(Entry {
-      assistant: stand_in,
-      client,
-      coverage: List.filled(period.slots(), false),
-    })
+    coverage = List.filled(period.slots(), false)
+    entries.push(Entry { assistant: stand_in, client, coverage })
   }
 
-  edit coverage = entries[at].coverage
-  if slots.first_where(slot => coverage[slot]) is some(slot) {
+  if slots.first_where(slot => entries[at].coverage[slot]) is some(slot) {
     fail Doubled { stand_in, client, slot }
   }
 
-  for slot in slots { coverage[slot] = true }
+  set_slots(edit entries[at].coverage, slots, is_worked: true)
+}
+
+fn set_slots(edit coverage: Coverage, slots: [Size], is_worked: Bool) {
+  claim coverage.size == (old coverage).size
+  claim every slot: Size {
+    coverage.get(slot) == if slots.has(slot) { some(is_worked) } else { (old coverage).get(slot) }
+  }
+
+  for slot in slots { coverage[slot] = is_worked }
 }

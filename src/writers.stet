@@ -35,6 +35,10 @@ pub fn write_new(plan: Plan) -> NewRoster {
       == hand_over(placed_entries(plan), plan.handovers, plan.period, plan.ranks)
   }
 
+  claim if succeeds and plan.handovers.is_empty() {
+    holds_placed_hours(result.written.entries, plan)
+  }
+
   claim if succeeds { OldSystem.read_roster(text: result.written.text) returned _ }
   claim if succeeds { read_back(_, plan.period) returned result.written }
 
