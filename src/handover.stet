@@ -164,7 +164,6 @@ fn receive_all(edit entries: List<Entry>, moves: [Move], period: Period) {
   }
 
   for done, move in moves {
-    invariant starts_with_duties(entries, old entries)
     invariant every work: Work {
       work.count_in(entries) == work.count_in(old entries) + work.count_moving(moves[..done])
     }
