@@ -2,7 +2,8 @@
 
 Turns overseas clients' local hours into a roster of Manila weeks, even when the clients' clocks
 change. It also runs the older Python writer, which assumes fixed clock differences, reads both
-rosters with the old reader, and reports clashes, times to decide and the hours that differ.
+rosters with the old reader, and reports clashes, work on leave, times to decide and the hours that
+differ.
 
 Building needs Python 3.11 and a C compiler. Ship the whole out/ folder.
 
@@ -21,7 +22,7 @@ That saves rosters/roster.txt, saves the old writer's version as rosters/old-ros
 | Exit code | Meaning |
 |-|-|
 | 0 | The rosters are saved, and nothing needs attention. |
-| 1 | The rosters are saved, but the new one has a clash or a time to decide. |
+| 1 | The rosters are saved, but the new one has a clash, work on leave or a time to decide. |
 | 2 | The input is wrong, and nothing is saved. |
 | 3 | A roster or the report couldn't be written, or the old reader's check failed. |
 
@@ -51,6 +52,7 @@ time that it skips or repeats at the roster's edge may not be flagged.
   old writer to use in place of the zone's first offset.
 - `bookings`, each with an `assistant`, a `client`, `days` from `mon` to `sun`, and `from` and `to` by
   the client's clock. Unless `to` is later than `from`, the shift ends the next day.
+- `handovers` and `leave`, if any, as [below](#handovers-and-leave).
 - `decisions`, if any. This one settles the example's repeated hour, by the client's date:
 
       "decisions": [{"assistant": "Paolo", "client": "Coral", "date": "2027-04-04", "choice": "both"}]
@@ -60,6 +62,46 @@ time that it skips or repeats at the roster's edge may not be flagged.
 | repeated | `first`, `second` or `both` | the first time round, the second, or both times |
 | skipped | `drop` | not at all |
 | skipped | `earlier` or `later` | before or after the jump, moved by the size of the jump |
+
+## Handovers and leave
+To mend the example's two clashes, have Paolo take Maria's first hour for Acme in those weeks:
+
+    "handovers": [{"assistant": "Maria", "stand_in": "Paolo", "client": "Acme",
+                   "first": "2027-03-15", "last": "2027-03-26", "from": "21:00", "to": "22:00"}]
+
+With that and the decision above, the example exits with 0. Leave is entered in the same way:
+
+    "leave": [{"assistant": "Maria", "first": "2027-04-01", "last": "2027-04-02"}]
+
+In both lists, dates and times are **Manila's**. An entry starts at `from` on each date from `first`
+to `last`, inclusive, and ends at `to`, which is on the next day unless it's later than `from`. Leave
+out both for whole days. Any part outside the roster does nothing.
+
+When either list has an entry, the report has two more sections:
+
+    Handed over:
+      Maria to Paolo for Acme, 2027-03-15 to 2027-03-26: 02:00 hours
+
+    Working on leave:
+      Maria for Brill: Fri 2027-04-02 16:00 to 21:00
+
+**A handover** moves the assistant's hours for that `client`, or for all of theirs if it names none,
+once holidays and decisions have been applied.
+- If several would take a quarter hour, the first listed gets it.
+- Received hours aren't passed on, so two assistants can swap.
+- They join the stand-in's duty for that client, or make a new one. New duties follow the booked
+  ones, in the order of `assistants` and then of `clients`. An emptied duty stays.
+- Flags and decisions stay under the booked assistant's name.
+- Base weeks, clashes and differences are found after the moves. The old writer knows nothing of
+  either list, so a new duty has no hours in its roster.
+- If a stand-in would work a quarter hour twice for the same client, the command exits with 2.
+
+**Leave** removes no hours, since the client still expects them. Any work during it, the assistant's
+own or received, is reported, and the command exits with 1. Entries may overlap.
+
+An entry is refused, even outside the roster's weeks, for an unlisted name, a stand-in who is the
+assistant, a `client` with whom the assistant has no booking, `last` before `first`, only one of
+`from` and `to`, or a time off the quarter hour.
 
 ## The roster
 Each assistant and client have a base week of 672 bits, and a dated replacement for each week that
@@ -92,27 +134,37 @@ beside it, and both run in a sandbox with no access to your files or the network
   the table of choices says, and until it's decided, not at all or the first time round. Once the
   plan is read, a decision is refused just when two booked times would need one of this roster's
   quarter hours. Turning these hours into the file's text is checked on every run.
+- **Handovers** are read as written, in order. Each of those quarter hours is worked by the stand-in
+  of the first handover that would take it, or else by the booked assistant. So each client always
+  has as many assistants as with no handovers, and nothing changes outside their times. A stand-in
+  is only said to work a quarter hour twice if they would. Which entries are valid, the order of new
+  duties, that none of them is empty, and the "Handed over" section are only tested.
+- **Leave** is read as written. Just the quarter hours that the new roster gives someone during their
+  leave are found, and each is in a line of the report. The lines' wording, order and heading, and
+  that an unbroken stretch has just one, are only tested.
 - **The base week** is the most common, and the earliest of a tie, so no other would need fewer
   replacements. That the file has this base is only tested.
 - **Flags and clashes.** Every booked time that's skipped or repeated in those weeks is flagged, and
   no ordinary time is. Every quarter hour in which the new roster gives an assistant two clients is
-  found, and it counts as new just when the old roster doesn't have it. Each flag, decided or not,
-  and each of those clashes has a line in the report. The line's wording and the heading that it's
-  under are only tested.
+  found, even as a stand-in, and it counts as new just when the old roster doesn't have it. Each flag,
+  decided or not, and each of those clashes has a line in the report. The line's wording and the
+  heading that it's under are only tested.
 - **The outcome.** If a run exits with 0 or 1, each roster was saved to its file, the new one last,
-  and the whole report was printed. It's 1 just when there's such a clash or an undecided time. No
-  roster is changed or removed if the input is refused. The files' names, and which failures count
-  as 2 and which as 3, are only tested.
+  and the whole report was printed. It's 1 just when there's such a clash, work on leave or an
+  undecided time. No roster is changed or removed if the input is refused. The files' names, and which
+  failures count as 2 and which as 3, are only tested.
 
-**Checked on every run:** the old reader sees exactly the intended hours in the new roster, and the
-same assistants and clients in the old one, or nothing is saved.
+**Checked on every run:** the old reader sees exactly the intended hours in the new roster, with no
+duty listed twice, and the booked assistants and clients in the old one, or nothing is saved.
 
 **Also only tested:** the report's lists of hours that differ and of clashes only in the old roster,
 that the command doesn't crash, what the old writer is given, and all of the Python.
 - Random agencies, with dates at the ends of the calendar and clocks that jump by up to two days, go
   through the whole command. The roster, the report and the exit code have to match a plain model's.
-  So do those of agencies whose tables start or end on either side of the roster's edges.
+  So do those of agencies whose tables start or end on either side of the roster's edges, and of
+  agencies with handovers, swaps and leave.
 - A year in 16 real zones, with every kind of decision, is compared with Python's zoneinfo.
 - Saving is tried with kills, power cuts, a failing disk, links and two runs at once.
 - A year for 500 assistants with three clients each is run, which takes 5 to 10 seconds. With
-  `weeks` mistyped as 52000, it has to be refused within 10.
+  `weeks` mistyped as 52000, it has to be refused within 10. It's also run with about 26,000 entries
+  each of handovers and leave.

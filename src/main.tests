@@ -296,6 +296,11 @@ test "a handover mends the example's clashes, but work on leave still exits with
     write_file("plan", plan)
     expect run_command("plan clocks out") == CommandResult { exit_code: 1, stdout: expected }
     expect read_file("out/old-roster.txt") == read_file("before/old-roster.txt")
+
+    // Without the leave, this is the mend that README.md shows.
+    mend = lists.cut_text(`"leave"`).0
+    write_file("plan", example_plan.replace(`"bookings"`, mend + `"bookings"`))
+    expect run_command("plan clocks out").exit_code == 0
   })
 }
 
