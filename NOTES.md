@@ -1,7 +1,9 @@
 # Notes
 
 ## Open questions about the spec
-None.
+- **Should a stand-in's clash exit with 0 if it's agreed?** The ticket for `max_overlap` says that an
+  agreed clash is no reason to exit with 1, but doesn't mention stand-ins, and rule 9 says that their
+  clashes never exit with 0. Rule 9 is kept: such a clash is marked as agreed, and still exits with 1.
 
 ## Rules that must always hold
 1. Every booked quarter hour appears exactly once, even across midnight or the week's end, and
@@ -15,6 +17,8 @@ None.
 8. A handover changes only who works, and only within its time. In every quarter hour, each client
    has as many assistants as with no handovers.
 9. Work on leave is always reported, and so is a stand-in's clash. Neither ever exits with 0.
+10. A clash that's longer than either client allows is never marked as agreed, and never exits with 0.
+11. `max_overlap` changes nothing in roster.txt or old-roster.txt.
 
 ## Other rules
 - The roster's format is the one that the old writer and reader in `legacy/` define.
@@ -30,6 +34,9 @@ None.
 - A booking whose `from` and `to` are equal lasts 24 hours by the client's clock.
 - Clashes are listed for each pair of clients. A clash that moves is split, quarter hour by quarter
   hour, into what's new, what both rosters have and what only the old one has.
+- A clash is a stand-in's if, in any of its quarter hours, the assistant works for either client
+  through a handover, even a swap. A clash of just their own hours isn't, whatever else they receive.
+- A `max_overlap` of `null` counts as left out. Like a booking's times, it may end in `:00` seconds.
 - A decision is refused if it moves a skipped time onto hours that the assistant already works for
   that client, since one of the two would be lost. Only the roster that has those hours refuses it,
   so after changing a decision at the border of two rosters, write both again.
