@@ -12,13 +12,18 @@ import ./quarters { Instant, QuarterOfDay, per_day }
 import ./window { Window }
 
 // There's one duty for each assistant and client who have a booking, in the order of their first.
+// `max_overlaps` counts quarter hours, and has just the clients who give one.
 pub data Plan {
   period: Period,
   duties: List<Duty>,
   handovers: List<Handover> = [],
   leave: List<Leave> = [],
   ranks: Ranks = Ranks {},
+  max_overlaps: Map<Text, Size> = Map(),
 }
+
+// For how many quarter hours on end a client is willing to share an assistant.
+pub fn Plan.max_overlap(self, client: Text) -> Size { @max_overlaps.get(client) else 0 }
 
 // True if no booked client's clock has to be guessed for any of the roster's quarter hours.
 pub spec fn Plan.is_covered(self) -> Bool {
@@ -65,7 +70,14 @@ data PlanInput is Json {
   leave: List<LeaveInput> = [],
 }
 
-data Client { name: Name, zone: Text, holidays: List<time.Date> = [], old_offset: UtcOffset? }
+data Client {
+  name: Name,
+  zone: Text,
+  holidays: List<time.Date> = [],
+  old_offset: UtcOffset?,
+  max_overlap: ClockTime?,  // It's a length, but has the form and the range of a time of day.
+}
+
 data Booking { assistant: Name, client: Name, days: Days, from: ClockTime, to: ClockTime }
 data Decision { assistant: Name, client: Name, date: time.Date, choice: Choice }
 
@@ -161,7 +173,17 @@ fn plan_of(input: PlanInput, clocks: Map<Text, ClockTable>) -> Plan {
   if not zones.is_empty() { fail Uncovered { period, zones } }
 
   ranks = Ranks { assistants: positions(input.assistants), clients: positions(client_names) }
-  Plan { period, duties: duties.values(), handovers, leave, ranks }
+  max_overlaps = read_max_overlaps(input.clients)
+  Plan { period, duties: duties.values(), handovers, leave, ranks, max_overlaps }
+}
+
+fn read_max_overlaps(clients: [Client]) -> Map<Text, Size> {
+  var lengths = Map<Text, Size>()
+  for client in clients {
+    if client.max_overlap is some(given) { lengths[client.name] = quarter_of(given) }
+  }
+
+  lengths
 }
 
 fn positions(names: [Name]) -> Map<Text, Int> {

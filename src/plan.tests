@@ -82,6 +82,29 @@ test "a mistake in a plan is refused, with where it is" {
   expect read(sample.replace(right, wrong)) fails BadInput { message }
 }
 
+// Adds a client who has no booking.
+fn with_max_overlap(value: Str) -> Text {
+  coral = `{"name": "Coral", "zone": "East", "max_overlap": ` + value + "}, "
+  sample.replace(`"clients": [`, `"clients": [` + coral)
+}
+
+test "max_overlap is read in quarter hours, and is 00:00 if it's left out" {
+  (value, length) = each((`"00:00"`, 0), (`"01:15:00"`, 5), (`"23:45"`, 95), ("null", 0))
+  plan = read(with_max_overlap(value))
+  expect (plan.max_overlap("Coral"), plan.max_overlap("Acme")) == (length, 0)
+}
+
+test "a wrong max_overlap is refused by name, even for a client with no booking" {
+  value =
+    each(`"00:20"`, `"01:00:01"`, `"24:00"`, `"-00:15"`, `"1:00"`, `""`, "0", "900000", "true")
+  _ = read(with_max_overlap(value)) catch BadInput { message } {
+    expect message.contains("clients[0].max_overlap")
+    return
+  }
+
+  panic("{value} was accepted")
+}
+
 fn with_list(name: Str, entries: [Str]) -> Text {
   sample.replace(`"decisions"`, "\"{name}\": [{entries.join(", ")}], \"decisions\"")
 }
