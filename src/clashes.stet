@@ -2,8 +2,14 @@
 import ./placement { Coverage }
 import ./spans { Span, covers }
 
-// One duty's hours in each writer's roster.
-pub data Compared { assistant: Text, client: Text, by_new: Coverage, by_old: Coverage }
+// One duty's hours in each writer's roster, and the longest clash that its client allows.
+pub data Compared {
+  assistant: Text,
+  client: Text,
+  by_new: Coverage,
+  by_old: Coverage,
+  max_overlap: Size = 0,
+}
 
 pub type Status = created | existing | cleared
 

@@ -171,7 +171,8 @@ fn leave_lines(review: Review) -> List<Text> {
 pub fn clash_line(review: Review, clash: Clash, span: Span) -> Text {
   (one, other) = (review.duties[clash.first], review.duties[clash.second])
   time = span_text(review.period.manila_start(), span)
-  "{one.assistant} for {one.client} and {other.client}: {time}"
+  mark = if review.is_agreed(clash, span) { " (agreed)" } else { "" }
+  "{one.assistant} for {one.client} and {other.client}: {time}{mark}"
 }
 
 fn clash_lines(review: Review, found: [Clash]) -> List<Text> {

@@ -120,3 +120,20 @@ test "a stand-in's clash needs attention, and their new duty has no hours in the
 
   expect report(review).contains("Paolo for Acme: 02:00 hours, and 00:00 in the old roster\n")
 }
+
+// The week from 2027-03-01, in which Acme and Brill both allow a clash of this many quarter hours.
+fn allowing(length: Size, duties: [Duty]) -> Plan {
+  max_overlaps: Map<Text, Size> = Map.of_pairs([("Acme", length), ("Brill", length)])
+  Plan { period: Period.new(date(3, 1), 1), duties, ranks, max_overlaps }
+}
+
+test "a clash that has moved is judged whole, and its part in only the old roster isn't marked" {
+  (length, mark) = each((7, ""), (8, " (agreed)"))
+  duties = [sundays(4, 4), Duty { ..sundays(5, 2), client: "Brill", old_offset: -4 * 4 }]
+  sunday = "Maria for Acme and Brill: Sun 2027-03-07"
+  expect report(review_plan(allowing(length, duties))).contains(
+    "New clashes:\n  {sunday} 19:00 to 20:00{mark}\n\n"
+      + "Clashes in both rosters:\n  {sunday} 18:00 to 19:00{mark}\n\n"
+      + "Clashes only in the old roster:\n  {sunday} 17:00 to 18:00\n\n"
+  )
+}

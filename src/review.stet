@@ -1,4 +1,5 @@
 // Gathers what a person needs to know before they use the new roster.
+import ./agreement { is_agreed_at }
 import ./clashes { Clash, Compared, find_clashes, is_listed }
 import ./flags { Flag, find_flags }
 import ./handover { Handover }
@@ -110,6 +111,7 @@ pub fn Review.of(plan: Plan, by_new: [Entry], by_old: [Entry], moved: [Size]) ->
     client: by_new[at].client,
     by_new: by_new[at].coverage,
     by_old: if at < by_old.size { by_old[at].coverage } else { List.filled(slots, false) },
+    max_overlap: plan.max_overlap(by_new[at].client),
   })
 
   flags = List.filled_by(by_new.size, at => {
@@ -128,6 +130,11 @@ pub fn Review.of(plan: Plan, by_new: [Entry], by_old: [Entry], moved: [Size]) ->
     existing: find_clashes(duties, slots, :existing),
     cleared: find_clashes(duties, slots, :cleared),
   }
+}
+
+// A span that only the old roster has is never agreed.
+pub fn Review.is_agreed(self, clash: Clash, span: Span) -> Bool {
+  is_agreed_at(@duties[clash.first], @duties[clash.second], span.start)
 }
 
 pub fn Review.is_all_clear(self) -> Bool {
