@@ -12,14 +12,14 @@ pub data Handover { assistant: Text, stand_in: Text, client: Text?, window: Wind
 // Where the plan lists each name, which decides the order of new duties.
 pub data Ranks { assistants: Map<Text, Int> = Map(), clients: Map<Text, Int> = Map() }
 
-// Who works after the handovers, and how many quarter hours each of those moved.
-pub data Staffing { entries: List<Entry>, moved: List<Size> }
+// Who works after the handovers, how many quarter hours each of those moved, and who received them.
+pub data Staffing { entries: List<Entry>, moved: List<Size>, received: List<Move> }
 
 // A stand-in would work this slot twice for one client, who would be an assistant short.
 pub data Doubled { stand_in: Text, client: Text, slot: Size }
 
-// Hours that have left the booked assistant, and haven't yet reached the stand-in.
-data Move { stand_in: Text, client: Text, slots: List<Size> }
+// Hours that go from the booked assistant to a stand-in.
+pub data Move { stand_in: Text, client: Text, slots: List<Size> }
 
 pub fn hand_over(
   take placed: List<Entry>,
@@ -67,7 +67,7 @@ pub fn hand_over(
   var (moves, moved) = release_all(edit entries, handovers, period)
   moves.sort_by(move => (ranks.assistants[move.stand_in], ranks.clients[move.client]))
   receive_all(edit entries, moves, period)
-  Staffing { entries, moved }
+  Staffing { entries, moved, received: moves }
 }
 
 // Returns the moves, and how many quarter hours each handover released.

@@ -9,6 +9,10 @@ fn staffing(placed: [Entry], handovers: [Handover]) -> Staffing {
   hand_over(placed, handovers, spring_week, ranks)
 }
 
+fn hours_to(stand_in: Str, client: Str, start: Size, end: Size) -> Move {
+  Move { stand_in, client, slots: List.filled_by(4 * (end - start), at => 4 * start + at) }
+}
+
 test "one client's hours join the stand-in's duty, and the rest stay" {
   brill = working("Maria", "Brill", [(9, 12)])
   placed = [brill, working("Maria", "Acme", [(9, 12)]), working("Paolo", "Acme", [(1, 2)])]
@@ -19,6 +23,7 @@ test "one client's hours join the stand-in's duty, and the rest stay" {
       working("Paolo", "Acme", [(1, 2), (9, 10)]),
     ],
     moved: [4],
+    received: [hours_to("Paolo", "Acme", 9, 10)],
   }
 }
 
@@ -34,6 +39,11 @@ test "the first handover wins, emptied duties stay, and new ones follow in the l
       working("Ana", "Acme", [(9, 10)]),
     ],
     moved: [4, 16],
+    received: [
+      hours_to("Paolo", "Brill", 11, 13),
+      hours_to("Paolo", "Acme", 10, 12),
+      hours_to("Ana", "Acme", 9, 10),
+    ],
   }
 }
 
@@ -43,6 +53,7 @@ test "received hours aren't passed on, and a handover that moves nothing makes n
   expect staffing(placed, handovers) == Staffing {
     entries: [working("Maria", "Acme", []), working("Paolo", "Acme", [(9, 12)])],
     moved: [12, 0],
+    received: [hours_to("Paolo", "Acme", 9, 12)],
   }
 }
 
