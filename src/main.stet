@@ -117,10 +117,10 @@ fn run(options: Options) -> u8 {
   claim before writers.write_new(given) { load_plan(_) returned given }
   claim before writers.write_old(given) { load_plan(_) returned given }
   claim before save_rosters(_, _, saved) { writers.write_old(_) returned saved }
-  claim before Review.of(given, by_new, by_old, moved) {
+  claim before Review.of(given, by_new, by_old, moved, received) {
     load_plan(_) returned given
       and (any writers.write_new(_) returned roster {
-        roster.written.entries == by_new and roster.moved == moved
+        roster.written.entries == by_new and roster.moved == moved and roster.received == received
       })
       and (any writers.write_old(_) returned written { written.entries == by_old })
   }
@@ -128,7 +128,7 @@ fn run(options: Options) -> u8 {
   // Exiting with 0 or 1 means that the rosters were saved, and that the whole report was printed.
   claim if succeeds {
     save_rosters returned _
-      and any Review.of(_, _, _, _) returned reviewed {
+      and any Review.of(_, _, _, _, _) returned reviewed {
         io.printed() == report(reviewed).bytes
           and result == if reviewed.is_all_clear() { 0 } else { 1 }
       }
@@ -146,7 +146,9 @@ fn run(options: Options) -> u8 {
     }
   }
 
-  review = Review.of(plan, new_roster.written.entries, old_roster.entries, new_roster.moved)
+  review = Review.of(
+    plan, new_roster.written.entries, old_roster.entries, new_roster.moved, new_roster.received,
+  )
   save_rosters(options, new_roster.written, old_roster) catch io.Error(e) {
     fail Failure.no_output("{e}")
   }

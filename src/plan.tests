@@ -269,6 +269,7 @@ test "a damaged plan is refused, or gets both rosters and a report" (position: u
   source[Int(position) % source.size] = new_byte
   plan = read(source.utf8_lossy()) catch BadInput(_) { return }
   roster = write_new(plan)
-  review = Review.of(plan, roster.written.entries, write_old(plan).entries, roster.moved)
+  review =
+    Review.of(plan, roster.written.entries, write_old(plan).entries, roster.moved, roster.received)
   expect report(review).starts_with("Roster of ")
 }

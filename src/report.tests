@@ -6,7 +6,13 @@ import ./writers
 
 fn review_plan(plan: Plan) -> Review {
   roster = writers.write_new(plan)
-  Review.of(plan, roster.written.entries, writers.write_old(plan).entries, roster.moved)
+  Review.of(
+    plan,
+    roster.written.entries,
+    writers.write_old(plan).entries,
+    roster.moved,
+    roster.received,
+  )
 }
 
 fn review_of(period: Period, duties: [Duty], leave: [Leave] = []) -> Review {
@@ -136,4 +142,36 @@ test "a clash that has moved is judged whole, and its part in only the old roste
       + "Clashes in both rosters:\n  {sunday} 18:00 to 19:00{mark}\n\n"
       + "Clashes only in the old roster:\n  {sunday} 17:00 to 18:00\n\n"
   )
+}
+
+// These clash on Sunday from 18:00 to 19:00 in Manila. Acme's starts at 17:00.
+const sharing_an_hour = [sundays(4, 2), Duty { ..sundays(5, 2), client: "Brill" }]
+
+test "an agreed clash needs no attention, but a longer one or work on leave does" {
+  agreed = allowing(4, sharing_an_hour)
+  expect review_plan(agreed).is_all_clear()
+  expect not review_plan(allowing(3, sharing_an_hour)).is_all_clear()
+
+  leave = Leave { assistant: "Maria", window: march(7, 7) }
+  expect not review_plan(Plan { ..agreed, leave: [leave] }).is_all_clear()
+}
+
+test "a stand-in's clash is marked as agreed, and still needs attention" {
+  var duties = sharing_an_hour
+  if each(none, some(0), some(1)) is some(own) { duties[own].assistant = "Paolo" }
+  review = review_plan(Plan { ..allowing(4, duties), handovers: [maria_to_paolo] })
+  expect report(review).contains("Sun 2027-03-07 18:00 to 19:00 (agreed)\n")
+  expect not review.is_all_clear()
+}
+
+test "an agreed clash of someone's own hours needs no attention, whatever else they receive" {
+  duties = sharing_an_hour.map(duty => Duty { ..duty, assistant: "Paolo" }) + [sundays(3, 1)]
+  review = review_plan(Plan { ..allowing(4, duties), handovers: [maria_to_paolo] })
+  expect review.moved == [4] and review.is_all_clear()
+}
+
+test "a handover can shorten a clash until it's agreed" {
+  var handover = Handover { ..maria_to_paolo, client: "Acme", window: march(7, 7, 18, 1) }
+  handover.window.length = 1
+  expect review_plan(Plan { ..allowing(3, sharing_an_hour), handovers: [handover] }).is_all_clear()
 }

@@ -2,7 +2,7 @@
 import ./agreement { is_agreed_at }
 import ./clashes { Clash, Compared, find_clashes, is_listed }
 import ./flags { Flag, find_flags }
-import ./handover { Handover }
+import ./handover { Handover, Move }
 import ./leave { work_on_leave, works_on_leave }
 import ./period { Period }
 import ./plan { Plan }
@@ -17,6 +17,7 @@ pub data Review {
   flags: List<List<Flag>>,
   handovers: List<Handover>,
   moved: List<Size>,
+  received: List<Move>,
   has_leave: Bool,
   on_leave: List<List<Span>>,
   created: List<Clash>,
@@ -39,7 +40,13 @@ pub spec fn has_work_on_leave(entries: [Entry], plan: Plan) -> Bool {
 
 // Both rosters begin with the plan's duties. Any more in the new one were made for stand-ins, so
 // they have no flags, and no hours in the old one.
-pub fn Review.of(plan: Plan, by_new: [Entry], by_old: [Entry], moved: [Size]) -> Review {
+pub fn Review.of(
+  plan: Plan,
+  by_new: [Entry],
+  by_old: [Entry],
+  moved: [Size],
+  received: [Move],
+) -> Review {
   require by_new.size >= plan.duties.size, by_old.size == plan.duties.size
   require moved.size == plan.handovers.size
   require every entry in by_new { entry.coverage.size == plan.period.slots() }
@@ -124,6 +131,7 @@ pub fn Review.of(plan: Plan, by_new: [Entry], by_old: [Entry], moved: [Size]) ->
     flags,
     handovers: plan.handovers,
     moved,
+    received,
     has_leave: not plan.leave.is_empty(),
     on_leave: by_new.map(entry => work_on_leave(entry, plan.leave, plan.period)),
     created: find_clashes(duties, slots, :created),
@@ -137,9 +145,24 @@ pub fn Review.is_agreed(self, clash: Clash, span: Span) -> Bool {
   is_agreed_at(@duties[clash.first], @duties[clash.second], span.start)
 }
 
+// True if the assistant works for either client as a stand-in at a time when they have both.
+fn Review.is_stand_in_clash(self, clash: Clash) -> Bool {
+  (one, other) = (@duties[clash.first], @duties[clash.second])
+  @received.any(move => {
+    move.stand_in == one.assistant
+      and (move.client == one.client or move.client == other.client)
+      and move.slots.any(slot => one.by_new[slot] and other.by_new[slot])
+  })
+}
+
+// A stand-in's clash needs attention even if it's agreed, by rule 9 of NOTES.md.
+fn Review.is_settled(self, clash: Clash) -> Bool {
+  clash.spans.all(span => @is_agreed(clash, span)) and not @is_stand_in_clash(clash)
+}
+
 pub fn Review.is_all_clear(self) -> Bool {
-  @created.is_empty()
-    and @existing.is_empty()
+  @created.all(clash => @is_settled(clash))
+    and @existing.all(clash => @is_settled(clash))
     and @on_leave.all(of_duty => of_duty.is_empty())
     and @flags.all(of_duty => of_duty.all(flag => flag.decision is not none))
 }
