@@ -585,6 +585,207 @@ test "leave that ends before it starts exits with 2" with scenarios {
   })
 }
 
+fn with_max_overlaps(plan: Str, of_acme: Str, of_brill: Str) -> Text {
+  plan
+    .replace(`"New York"`, "\"New York\", \"max_overlap\": \"{of_acme}\"")
+    .replace(`"London"`, "\"London\", \"max_overlap\": \"{of_brill}\"")
+}
+
+fn example_with_bookings(bookings: Str) -> Text {
+  example_plan.cut_text(`"bookings"`).0 + "\"bookings\": [{bookings}]}"
+}
+
+test "an hour's clash is agreed, and exits with 0, only if both clients allow it" with scenarios {
+  (of_acme, of_brill, mark, exit_code) =
+    each(("01:00", "01:00", " (agreed)", 0), ("02:00", "00:45", "", 1))
+
+  bookings = """
+    \{"assistant": "Maria", "client": "Brill", "days": ["tue", "fri"], "from": "09:00", "to": "14:00"},
+    \{"assistant": "Maria", "client": "Acme", "days": ["tue"], "from": "09:00", "to": "13:00"}
+    """
+  expected = """
+    Roster of 4 weeks from 2027-03-08, in Manila time
+
+    To decide: none
+
+    Decided: none
+
+    New clashes:
+      Maria for Brill and Acme: Tue 2027-03-16 21:00 to 22:00{mark}
+      Maria for Brill and Acme: Tue 2027-03-23 21:00 to 22:00{mark}
+
+    Clashes in both rosters: none
+
+    Clashes only in the old roster: none
+
+    Hours that differ from the old roster:
+      Maria for Brill: 35:00 hours, and 35:00 in the old roster
+        + Tue 2027-03-30 16:00 to 17:00
+        - Tue 2027-03-30 21:00 to 22:00
+        + Fri 2027-04-02 16:00 to 17:00
+        - Fri 2027-04-02 21:00 to 22:00
+      Maria for Acme: 16:00 hours, and 16:00 in the old roster
+        + Tue 2027-03-16 21:00 to 22:00
+        - Wed 2027-03-17 01:00 to 02:00
+        + Tue 2027-03-23 21:00 to 22:00
+        - Wed 2027-03-24 01:00 to 02:00
+        + Tue 2027-03-30 21:00 to 22:00
+        - Wed 2027-03-31 01:00 to 02:00
+
+    """
+  with_example(() => {
+    write_file("plan", with_max_overlaps(example_with_bookings(bookings), of_acme, of_brill))
+    expect run_command("plan clocks out") == CommandResult { exit_code, stdout: expected }
+  })
+}
+
+test "a clash is judged whole, even where the report splits it" with scenarios {
+  (of_acme, of_brill, mark, exit_code) =
+    each(("01:00", "01:00", "", 1), ("01:30", "23:45", " (agreed)", 0))
+
+  bookings = """
+    \{"assistant": "Maria", "client": "Brill", "days": ["tue"], "from": "09:00", "to": "14:30"},
+    \{"assistant": "Maria", "client": "Acme", "days": ["tue"], "from": "09:00", "to": "13:00"}
+    """
+  expected = """
+    Roster of 4 weeks from 2027-03-08, in Manila time
+
+    To decide: none
+
+    Decided: none
+
+    New clashes:
+      Maria for Brill and Acme: Tue 2027-03-16 21:00 to 22:00{mark}
+      Maria for Brill and Acme: Tue 2027-03-23 21:00 to 22:00{mark}
+      Maria for Brill and Acme: Tue 2027-03-30 21:00 to 21:30 (agreed)
+
+    Clashes in both rosters:
+      Maria for Brill and Acme: Tue 2027-03-09 22:00 to 22:30 (agreed)
+      Maria for Brill and Acme: Tue 2027-03-16 22:00 to 22:30{mark}
+      Maria for Brill and Acme: Tue 2027-03-23 22:00 to 22:30{mark}
+
+    Clashes only in the old roster:
+      Maria for Brill and Acme: Tue 2027-03-30 22:00 to 22:30
+
+    Hours that differ from the old roster:
+      Maria for Brill: 22:00 hours, and 22:00 in the old roster
+        + Tue 2027-03-30 16:00 to 17:00
+        - Tue 2027-03-30 21:30 to 22:30
+      Maria for Acme: 16:00 hours, and 16:00 in the old roster
+        + Tue 2027-03-16 21:00 to 22:00
+        - Wed 2027-03-17 01:00 to 02:00
+        + Tue 2027-03-23 21:00 to 22:00
+        - Wed 2027-03-24 01:00 to 02:00
+        + Tue 2027-03-30 21:00 to 22:00
+        - Wed 2027-03-31 01:00 to 02:00
+
+    """
+  with_example(() => {
+    write_file("plan", with_max_overlaps(example_with_bookings(bookings), of_acme, of_brill))
+    expect run_command("plan clocks out") == CommandResult { exit_code, stdout: expected }
+  })
+}
+
+test "agreeing to the example's clashes changes only their lines, since a time is undecided"
+    with scenarios {
+  var expected: Text = example_report
+  for day in [16, 23] {
+    line = "Maria for Brill and Acme: Tue 2027-03-{day} 21:00 to 22:00"
+    expected = expected.replace(line, "{line} (agreed)")
+  }
+
+  with_example(() => {
+    _ = run_command("plan clocks before")
+    write_file("plan", with_max_overlaps(example_plan, "01:00", "01:00"))
+    expect run_command("plan clocks out") == CommandResult { exit_code: 1, stdout: expected }
+    expect rosters_in("out") == rosters_in("before")
+  })
+}
+
+test "a clash is measured across a week's end, but not past the roster's" with scenarios {
+  bookings = """
+    \{"assistant": "Maria", "client": "Brill", "days": ["sun"], "from": "12:00", "to": "16:45"},
+    \{"assistant": "Maria", "client": "Acme", "days": ["sun"], "from": "10:15", "to": "14:00"}
+    """
+  expected = """
+    Roster of 2 weeks from 2027-02-01, in Manila time
+
+    To decide: none
+
+    Decided: none
+
+    New clashes: none
+
+    Clashes in both rosters:
+      Maria for Brill and Acme: Mon 2027-02-01 00:00 to 00:45 (agreed)
+      Maria for Brill and Acme: Sun 2027-02-07 23:15 to Mon 2027-02-08 00:45
+      Maria for Brill and Acme: Sun 2027-02-14 23:15 to 24:00 (agreed)
+
+    Clashes only in the old roster: none
+
+    Hours that differ from the old roster: none
+
+    """
+  plan = example_with_bookings(bookings)
+    .replace("2027-03-08", "2027-02-01")
+    .replace(`"weeks": 4`, `"weeks": 2`)
+  with_example(() => {
+    write_file("plan", with_max_overlaps(plan, "01:00", "01:00"))
+    expect run_command("plan clocks out") == CommandResult { exit_code: 1, stdout: expected }
+  })
+}
+
+test "with three clients at once, each pair is judged alone" with scenarios {
+  bookings = """
+    \{"assistant": "Maria", "client": "Brill", "days": ["tue"], "from": "09:00", "to": "14:30"},
+    \{"assistant": "Maria", "client": "Acme", "days": ["tue"], "from": "09:00", "to": "13:00"},
+    \{"assistant": "Maria", "client": "Coral", "days": ["wed"], "from": "01:15", "to": "01:30"}
+    """
+  expected = """
+    Roster of 1 week from 2027-02-01, in Manila time
+
+    To decide: none
+
+    Decided: none
+
+    New clashes: none
+
+    Clashes in both rosters:
+      Maria for Brill and Acme: Tue 2027-02-02 22:00 to 22:30 (agreed)
+      Maria for Brill and Coral: Tue 2027-02-02 22:15 to 22:30
+      Maria for Acme and Coral: Tue 2027-02-02 22:15 to 22:30
+
+    Clashes only in the old roster: none
+
+    Hours that differ from the old roster: none
+
+    """
+  plan = example_with_bookings(bookings)
+    .replace("2027-03-08", "2027-02-01")
+    .replace(`"weeks": 4`, `"weeks": 1`)
+  with_example(() => {
+    write_file("plan", with_max_overlaps(plan, "00:30", "00:30"))
+    expect run_command("plan clocks out") == CommandResult { exit_code: 1, stdout: expected }
+  })
+}
+
+test "a wrong max_overlap exits with 2, even for a client with no booking" with scenarios {
+  bookings = """
+    \{"assistant": "Maria", "client": "Brill", "days": ["tue", "fri"], "from": "09:00", "to": "14:00"},
+    \{"assistant": "Maria", "client": "Acme", "days": ["tue"], "from": "09:00", "to": "13:00"}
+    """
+  plan = example_with_bookings(bookings).replace(`"Sydney"`, `"Sydney", "max_overlap": "00:20"`)
+  with_example(() => {
+    write_file("plan", with_max_overlaps(plan, "01:00", "01:00"))
+    expect run_command("plan clocks out") == CommandResult {
+      exit_code: 2,
+      stderr: "coverage: plan: \"clients[2].max_overlap\": must be on a quarter hour\n",
+    }
+
+    expect rosters_in("out") is (none, none)
+  })
+}
+
 test "a roster that links to the other isn't saved over it" with scenarios {
   with_example(() => {
     write_file("old-roster.txt", "last week's")
