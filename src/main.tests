@@ -6,8 +6,8 @@ import server/scenarios {
 }
 import ./model { Outcome, predict }
 import ./odd_agencies {
-  client_names, clocks_file, draw_agency, draw_agency_with_any_covers, draw_agency_with_stand_ins,
-  plan_file,
+  client_names, clocks_file, draw_agency, draw_agency_with_any_covers,
+  draw_agency_with_max_overlaps, draw_agency_with_stand_ins, plan_file,
 }
 import ./old_system { OldSystem }
 
@@ -919,5 +919,21 @@ test "with any handovers and leave, the outcome is the model's" (seed: u64) with
     CommandResult { exit_code, stdout, .. } = run_command("plan clocks out")
     expect Outcome { exit_code, report: stdout, roster: read_file("out/roster.txt") }
       == predict(agency)
+  })
+}
+
+test "with any max_overlaps, the outcome is the model's, and neither roster changes" (seed: u64)
+    with scenarios {
+  agency = draw_agency_with_max_overlaps(seed)
+  with_example(() => {
+    write_file("plan", plan_file(agency))
+    write_file("clocks", clocks_file(agency))
+    CommandResult { exit_code, stdout, .. } = run_command("plan clocks out")
+    expect Outcome { exit_code, report: stdout, roster: read_file("out/roster.txt") }
+      == predict(agency)
+
+    write_file("plan", plan_file(model.Agency { ..agency, max_overlaps: Map() }))
+    _ = run_command("plan clocks without")
+    expect rosters_in("out") == rosters_in("without")
   })
 }

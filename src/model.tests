@@ -28,6 +28,7 @@ pub data Agency {
   pairs: List<Pair> = [],
   handovers: List<Handover> = [],
   leave: List<Leave> = [],
+  max_overlaps: Map<Text, Int> = Map(),
 }
 
 pub data Outcome { exit_code: Int, report: Text, roster: Text? }
@@ -202,20 +203,45 @@ fn Worked.leave_lines(self, agency: Agency) -> List<Text> {
   stretches(times, 32).map(((_, text)) => "{@names()}: {text}")
 }
 
+// Returns the times that are in an unbroken stretch of at most this length.
+fn in_short_stretches(times: [Int], longest: Int) -> Set<Int> {
+  var runs = List<List<Int>>()
+  for at in times.sorted() {
+    if runs.last()?.last() != at - 1 { runs.push([]) }
+    runs[runs.size - 1].push(at)
+  }
+
+  Set.of(runs.filter(run => run.size <= longest).flat_map(run => run))
+}
+
 // `pick` is given when two pairs overlap in the new roster, and when in the old one.
-fn clash_lines(all: [Worked], pick: fn([Int], [Int]) -> List<Int>) -> List<Text> {
+fn clash_lines(agency: Agency, all: [Worked], pick: fn([Int], [Int]) -> List<Int>) -> List<Text> {
   var lines = List<Text>()
   for at, one in all {
     for other in all[at + 1..] {
       if one.pair.assistant != other.pair.assistant { continue }
-      times = pick(both(one.by_new, other.by_new), both(one.by_old, other.by_old))
-      for (_, text) in stretches(times, 32) {
-        lines.push("{one.names()} and {other.pair.client.name}: {text}")
+      in_new = both(one.by_new, other.by_new)
+      limits = [one, other].map(worked => agency.max_overlaps.get(worked.pair.client.name) else 0)
+      agreed = in_short_stretches(in_new, min(limits[0], limits[1]))
+      for (start, text) in stretches(pick(in_new, both(one.by_old, other.by_old)), 32) {
+        mark = if agreed.has(start - 32) { " (agreed)" } else { "" }
+        lines.push("{one.names()} and {other.pair.client.name}: {text}{mark}")
       }
     }
   }
 
   lines
+}
+
+// True if someone receives a quarter hour in which they also work for another client.
+fn has_stand_in_clash(agency: Agency, booked: [Worked], all: [Worked]) -> Bool {
+  booked.any(given => given.by_new.any(at => {
+    agency.taker(given.pair, at) is not none and all.any(other => {
+      other.pair.assistant == agency.worker(given.pair, at)
+        and other.pair.client.name != given.pair.client.name
+        and other.by_new.has(at)
+    })
+  }))
 }
 
 fn Worked.difference_lines(self) -> List<Text> {
@@ -259,11 +285,14 @@ pub fn predict(agency: Agency) -> Outcome {
   }
 
   to_decide = all.flat_map(worked => worked.flag_lines(false))
-  created = clash_lines(all, (in_new, in_old) => without(in_new, in_old))
-  existing = clash_lines(all, (in_new, in_old) => both(in_new, in_old))
+  created = clash_lines(agency, all, (in_new, in_old) => without(in_new, in_old))
+  existing = clash_lines(agency, all, (in_new, in_old) => both(in_new, in_old))
   handed_over = List.filled_by(agency.handovers.size, at => handover_line(agency, booked, at))
   on_leave = all.flat_map(worked => worked.leave_lines(agency))
   has_entries = agency.handovers.size + agency.leave.size > 0
+  not_agreed = (created + existing).filter(line => not line.ends_with(" (agreed)"))
+  is_all_clear =
+    (to_decide + on_leave + not_agreed).is_empty() and not has_stand_in_clash(agency, booked, all)
 
   monday = date_of(agency.first_day)
   var report = "Roster of {agency.weeks.with_noun("week", "weeks")} from {monday}, in Manila time\n"
@@ -276,7 +305,7 @@ pub fn predict(agency: Agency) -> Outcome {
     ("Clashes in both rosters", existing),
     (
       "Clashes only in the old roster",
-      clash_lines(all, (in_new, in_old) => without(in_old, in_new)),
+      clash_lines(agency, all, (in_new, in_old) => without(in_old, in_new)),
     ),
     ("Hours that differ from the old roster", all.flat_map(worked => worked.difference_lines())),
   ] {
@@ -287,7 +316,7 @@ pub fn predict(agency: Agency) -> Outcome {
 
   duties = all.map(worked => worked.roster_lines(agency)).join("")
   Outcome {
-    exit_code: if (to_decide + on_leave + created + existing).is_empty() { 0 } else { 1 },
+    exit_code: if is_all_clear { 0 } else { 1 },
     report,
     roster: "ROSTER\t{monday}\t{agency.weeks}\n{duties}END\n",
   }

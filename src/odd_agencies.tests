@@ -166,6 +166,23 @@ pub fn draw_agency_with_stand_ins(seed: u64) -> Agency {
   agency
 }
 
+// Draws an agency whose clients may agree to clashes. Most have no leave and no clock changes, so
+// that their clashes alone decide the exit code.
+pub fn draw_agency_with_max_overlaps(seed: u64) -> Agency {
+  var agency = draw_agency_with_stand_ins(seed), rng = random.new(seed +% 1)
+  for name in agency.clients {
+    if rng.below(8) == 0 { continue }
+    agency.max_overlaps[name] = pick(edit rng, [95, 95, 95, rng.below(96), rng.below(9)])
+  }
+
+  if rng.below(4) > 0 {
+    agency.leave.clear()
+    for edit pair in agency.pairs { pair.client.zone.changes.clear() }
+  }
+
+  agency
+}
+
 fn list(items: [Text]) -> Text { "[{items.join(", ")}]" }
 fn quoted(items: [Text]) -> Text { list(items.map(item => json.quote(item))) }
 
@@ -219,7 +236,9 @@ pub fn plan_file(agency: Agency) -> Text {
     name = json.quote(client.name)
     holidays = quoted(client.holidays.map(day => "{date_of(day)}"))
     fixed = client.old_offset.map(offset => ", \"old_offset\": {offset_text(offset)}") else ""
-    "\{\"name\": {name}, \"zone\": {name}, \"holidays\": {holidays}{fixed}}"
+    length = agency.max_overlaps.get(client.name)
+    overlap = length.map(count => ", \"max_overlap\": \"{clock_text(count)}\"") else ""
+    "\{\"name\": {name}, \"zone\": {name}, \"holidays\": {holidays}{fixed}{overlap}}"
   })
 
   var bookings = List<Text>(), decisions = List<Text>()
