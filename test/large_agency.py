@@ -39,6 +39,17 @@ assert run.stdout.count("780:00 hours, and 780:00 in the old roster") == 3 * ASS
 # New York is on summer time while London isn't for two weeks in March, and one in November.
 assert run.stdout.count("for London and New York") == 15 * ASSISTANTS
 
+# Each of those clashes lasts an hour, which the clients now allow.
+rosters = {path: path.read_bytes() for path in (Path("out/roster.txt"), Path("out/old-roster.txt"))}
+lenient = [{**client, "max_overlap": "01:00"} for client in plan["clients"]]
+Path("plan.json").write_text(json.dumps({**plan, "clients": lenient}))
+agreed = subprocess.run(run.args, capture_output=True, text=True)
+
+assert (agreed.returncode, agreed.stderr) == (0, ""), agreed.stderr
+assert agreed.stdout.count(" (agreed)\n") == 15 * ASSISTANTS
+assert agreed.stdout.replace(" (agreed)\n", "\n") == run.stdout
+assert all(path.read_bytes() == saved for path, saved in rosters.items())
+
 # Everyone is on leave each Friday, with an entry for each. A stand-in covers all but the last.
 fridays = [str(date(2027, 1, 8) + timedelta(weeks=week)) for week in range(52)]
 stand_ins = {name: f"Stand-in of {name}" for name in plan["assistants"]}
