@@ -1,5 +1,18 @@
 // Judges whether two clients have agreed to share their assistant for as long as a clash lasts.
 import ./clashes { Compared }
+import ./handover { Move }
+import ./spans { Span, covers }
+
+spec fn overlap_throughout(one: [Bool], other: [Bool], start: Int, end: Int) -> Bool {
+  every slot in start..end { one.get(slot) == true and other.get(slot) == true }
+}
+
+// True if the slot is in an unbroken stretch of more than `allowed`, all of which both have.
+pub spec fn overlap_exceeds(one: [Bool], other: [Bool], slot: Int, allowed: Int) -> Bool {
+  any start: Int, end: Int {
+    start <= slot < end and end - start > allowed and overlap_throughout(one, other, start, end)
+  }
+}
 
 fn overlap_at(one: Compared, other: Compared, slot: Int) -> Bool {
   one.by_new.get(slot) == true and other.by_new.get(slot) == true
@@ -8,6 +21,16 @@ fn overlap_at(one: Compared, other: Compared, slot: Int) -> Bool {
 // True if the new roster has both duties in this slot, and each client allows the whole unbroken
 // stretch that it's in.
 pub fn is_agreed_at(one: Compared, other: Compared, slot: Size) -> Bool {
+  claim result
+    == (one.by_new.get(slot) == true
+      and other.by_new.get(slot) == true
+      and not overlap_exceeds(
+        one.by_new,
+        other.by_new,
+        slot,
+        min(one.max_overlap, other.max_overlap),
+      ))
+
   if not overlap_at(one, other, slot) { return false }
 
   // A stretch may last for months, so it's only measured until it's too long.
@@ -15,5 +38,83 @@ pub fn is_agreed_at(one: Compared, other: Compared, slot: Size) -> Bool {
   var start: Int = slot, end = slot + 1
   while end - start <= allowed and overlap_at(one, other, start - 1) { start -= 1 }
   while end - start <= allowed and overlap_at(one, other, end) { end += 1 }
+  prove overlap_throughout(one.by_new, other.by_new, start, end)
   end - start <= allowed
+}
+
+// True if the assistant works for either client as a stand-in at a time when they have both.
+fn is_stand_in_clash(one: Compared, other: Compared, received: [Move]) -> Bool {
+  received.any(move => {
+    move.stand_in == one.assistant
+      and (move.client == one.client or move.client == other.client)
+      and move.slots.any(slot => overlap_at(one, other, slot))
+  })
+}
+
+pub spec fn needs_attention_at(
+  one: Compared,
+  other: Compared,
+  received: [Move],
+  slot: Size,
+) -> Bool {
+  allowed = min(one.max_overlap, other.max_overlap)
+  is_received = any move in received {
+    move.stand_in == one.assistant
+      and (move.client == one.client or move.client == other.client)
+      and move.slots.has(slot)
+  }
+
+  overlap_at(one, other, slot)
+    and (is_received or overlap_exceeds(one.by_new, other.by_new, slot, allowed))
+}
+
+pub spec fn are_overlaps(one: Compared, other: Compared, times: [Span]) -> Bool {
+  (every span in times { span.has(span.start) }) and every slot: Int {
+    if covers(times, slot) { overlap_at(one, other, slot) }
+  }
+}
+
+// True if two duties' clashes, which are in these spans, need no attention. A stand-in's clash
+// needs it even if it's agreed, by rule 9 of NOTES.md.
+pub fn is_settled(one: Compared, other: Compared, times: [Span], received: [Move]) -> Bool {
+  proved require are_overlaps(one, other, times)
+
+  claim result or any slot: Size { needs_attention_at(one, other, received, slot) }
+  claim every slot: Size {
+    if covers(times, slot) and needs_attention_at(one, other, received, slot) { not result }
+  }
+
+  proof starts_stand_for_spans(one, other, times)
+  times.all(span => is_agreed_at(one, other, span.start))
+    and not is_stand_in_clash(one, other, received)
+}
+
+// Any two slots of one unbroken stretch get the same verdict.
+proof fn judged_alike(one: [Bool], other: [Bool], earlier: Size, later: Size, allowed: Int) {
+  require earlier <= later, overlap_throughout(one, other, earlier, later + 1)
+
+  claim overlap_exceeds(one, other, earlier, allowed) == overlap_exceeds(one, other, later, allowed)
+
+  prove every start: Int, end: Int {
+    if start <= later and earlier < end and overlap_throughout(one, other, start, end) {
+      overlap_throughout(one, other, min(start, earlier), max(end, later + 1))
+    }
+  }
+}
+
+// So a span can be judged by its first slot.
+pub proof fn starts_stand_for_spans(one: Compared, other: Compared, times: [Span]) {
+  require are_overlaps(one, other, times)
+
+  spec allowed = min(one.max_overlap, other.max_overlap)
+  claim every span in times {
+    every slot: Size {
+      if span.has(slot) {
+        overlap_exceeds(one.by_new, other.by_new, span.start, allowed)
+          == overlap_exceeds(one.by_new, other.by_new, slot, allowed)
+      }
+    }
+  } by {
+    judged_alike(one.by_new, other.by_new, span.start, slot, allowed)
+  }
 }

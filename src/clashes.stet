@@ -49,6 +49,7 @@ fn clash_spans(one: Compared, other: Compared, slots: Size, status: Status) -> L
 
   claim every slot: Int { covers(result, slot) == clashes_at(one, other, slot, status) }
   claim result.is_empty() or any slot in 0..slots { covers(result, slot) }
+  claim every span in result { span.has(span.start) }
 
   spans.runs(List.filled_by(slots, slot => {
     is_in_new = one.by_new[slot] and other.by_new[slot]
@@ -97,6 +98,10 @@ pub fn find_clashes(duties: [Compared], slots: Size, status: Status) -> List<Cla
 
   claim every clash in result {
     any slot in 0..slots { covers(clash.spans, slot) }
+  }
+
+  claim every clash in result {
+    every span in clash.spans { span.has(span.start) }
   }
 
   var found = List<Clash>()

@@ -52,6 +52,13 @@ pub fn hand_over(
     }
   }
 
+  // Just the quarter hours that a handover takes are said to be received, and by its stand-in.
+  claim if succeeds {
+    every work: Work {
+      work.count_moving(result.received) == work.count_handed(old placed, handovers, period)
+    }
+  }
+
   // The booked duties keep their positions, which is how they're matched with flags and old hours.
   claim if succeeds { starts_with_duties(result.entries, old placed) }
 
@@ -85,6 +92,10 @@ fn release_all(
       == work.count_due(old entries, handovers, period)
   }
 
+  claim every work: Work {
+    work.count_moving(result.0) == work.count_handed(old entries, handovers, period)
+  }
+
   var moves = List<Move>(), moved = List<Size>()
   for done, handover in handovers {
     invariant every entry in entries { entry.coverage.size == period.slots() }
@@ -94,14 +105,21 @@ fn release_all(
         == work.count_due(old entries, handovers[..done], period)
     }
 
+    invariant every work: Work {
+      work.count_moving(moves) == work.count_handed(old entries, handovers[..done], period)
+    }
+
     spec before = entries
     released = handover.release(edit entries, period)
     prove every work: Work {
       work.count_due(old entries, handovers[..done + 1], period)
-          - work.count_due(old entries, handovers[..done], period)
-        == work.count_in(entries)
-          - work.count_in(before)
-          + work.count_taken(before, handover, period)
+            - work.count_due(old entries, handovers[..done], period)
+          == work.count_in(entries)
+            - work.count_in(before)
+            + work.count_taken(before, handover, period)
+        and work.count_handed(old entries, handovers[..done + 1], period)
+          == work.count_handed(old entries, handovers[..done], period)
+            + work.count_taken(before, handover, period)
     } by {
       one_more_handover(work, old entries, before, entries, handovers, done, period)
     }

@@ -40,6 +40,12 @@ spec fn Work.count_due(self, placed: [Entry], handovers: [Handover], period: Per
   placed.count(entry => @is_due(entry, handovers, period))
 }
 
+spec fn Work.count_handed(self, placed: [Entry], handovers: [Handover], period: Period) -> Int {
+  placed.count(entry => {
+    @is_in(entry) and taker(handovers, entry, period, @slot) is some(name) and @is_by(name)
+  })
+}
+
 spec fn Work.count_taken(self, entries: [Entry], handover: Handover, period: Period) -> Int {
   entries.count(entry => {
     @is_in(entry) and handover.would_take(entry, period, @slot) and @is_by(handover.stand_in)
@@ -91,6 +97,10 @@ proof fn one_more_handover(
       - work.count_due(placed, handovers[..done], period)
     == work.count_in(after)
       - work.count_in(before)
+      + work.count_taken(before, handovers[done], period)
+
+  claim work.count_handed(placed, handovers[..done + 1], period)
+    == work.count_handed(placed, handovers[..done], period)
       + work.count_taken(before, handovers[done], period)
 
   if placed.size > 0 {

@@ -10,7 +10,7 @@ import ./clock_file { BadInput, read_clocks }
 import ./flags { find_flags }
 import ./plan { Plan, read_plan }
 import ./report { report }
-import ./review { Review, has_work_on_leave, is_double_booked }
+import ./review { Review, has_long_clash, has_stand_in_clash, has_work_on_leave }
 import ./writers { BadDecision, BadHandover, Misread, Written }
 
 // Turns clients' local hours into a roster of Manila weeks.
@@ -88,12 +88,16 @@ fn run(options: Options) -> u8 {
 
   claim never uses files except [files.read, save_rosters]
 
-  // The command never exits with 0 if its roster has an assistant with two clients at once.
+  // The command never exits with 0 if its roster has a clash that's longer than either client
+  // allows.
+  claim if succeeds and result == 0 {
+    any writers.write_new(plan) returned roster { not has_long_clash(roster.written.entries, plan) }
+  }
+
+  // Nor does it if a stand-in has a clash, however short.
   claim if succeeds and result == 0 {
     any writers.write_new(_) returned roster {
-      every first: Int, second: Int, slot: Int {
-        not is_double_booked(roster.written.entries, first, second, slot)
-      }
+      not has_stand_in_clash(roster.written.entries, roster.received)
     }
   }
 

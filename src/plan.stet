@@ -142,6 +142,13 @@ fn plan_of(input: PlanInput, clocks: Map<Text, ClockTable>) -> Plan {
   claim if succeeds { are_handovers(result.handovers, input.handovers) }
   claim if succeeds { is_leave(result.leave, input.leave) }
 
+  // Each client allows just the overlap that's written, or none.
+  claim if succeeds {
+    every client in input.clients {
+      result.max_overlap(client.name) * 900_000 == (client.max_overlap?.ms_since_midnight() else 0)
+    }
+  }
+
   // No clash can hide behind two spellings of an assistant's name.
   claim if succeeds {
     every one in result.duties {
@@ -178,6 +185,13 @@ fn plan_of(input: PlanInput, clocks: Map<Text, ClockTable>) -> Plan {
 }
 
 fn read_max_overlaps(clients: [Client]) -> Map<Text, Size> {
+  claim every client in clients { client.max_overlap is none or result.has(client.name) }
+  claim every name, length in result {
+    any client in clients {
+      client.name == name and client.max_overlap?.ms_since_midnight() == length * 900_000
+    }
+  }
+
   var lengths = Map<Text, Size>()
   for client in clients {
     if client.max_overlap is some(given) { lengths[client.name] = quarter_of(given) }

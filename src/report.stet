@@ -169,6 +169,8 @@ fn leave_lines(review: Review) -> List<Text> {
 }
 
 pub fn clash_line(review: Review, clash: Clash, span: Span) -> Text {
+  claim result.ends_with(" (agreed)") == review.is_agreed(clash, span)
+
   (one, other) = (review.duties[clash.first], review.duties[clash.second])
   time = span_text(review.period.manila_start(), span)
   mark = if review.is_agreed(clash, span) { " (agreed)" } else { "" }

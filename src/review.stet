@@ -1,6 +1,11 @@
 // Gathers what a person needs to know before they use the new roster.
-import ./agreement { is_agreed_at }
-import ./clashes { Clash, Compared, find_clashes, is_listed }
+part review_specs
+
+import ./agreement {
+  are_overlaps, is_agreed_at, is_settled, needs_attention_at, overlap_exceeds,
+  starts_stand_for_spans,
+}
+import ./clashes { Clash, Compared, find_clashes, is_listed, share_assistant }
 import ./flags { Flag, find_flags }
 import ./handover { Handover, Move }
 import ./leave { work_on_leave, works_on_leave }
@@ -17,12 +22,12 @@ pub data Review {
   flags: List<List<Flag>>,
   handovers: List<Handover>,
   moved: List<Size>,
-  received: List<Move>,
   has_leave: Bool,
   on_leave: List<List<Span>>,
   created: List<Clash>,
   existing: List<Clash>,
   cleared: List<Clash>,
+  are_clashes_settled: Bool,
 }
 
 pub spec fn is_double_booked(entries: [Entry], first: Int, second: Int, slot: Int) -> Bool {
@@ -83,6 +88,19 @@ pub fn Review.of(
     }
   }
 
+  // A line is agreed unless any of it is in a clash that's too long, or it's only in the old
+  // roster.
+  claim every clash in result.created + result.existing {
+    result.marks_rightly(clash, by_new, plan)
+  }
+
+  claim every clash in result.cleared {
+    every span in clash.spans { not result.is_agreed(clash, span) }
+  }
+
+  claim if has_long_clash(by_new, plan) { not result.is_all_clear() }
+  claim if has_stand_in_clash(by_new, received) { not result.is_all_clear() }
+
   // All work on leave is listed, whether it's the assistant's own or received, and no other work.
   claim result.on_leave.size == by_new.size and every at, entry in by_new {
     every slot: Int {
@@ -92,10 +110,11 @@ pub fn Review.of(
 
   claim if has_work_on_leave(by_new, plan) { result.has_leave and not result.is_all_clear() }
 
-  // It only needs attention if someone is double-booked or works on leave, or a flagged time is
-  // undecided.
+  // It only needs attention if a clash is too long or a stand-in's, someone works on leave, or a
+  // flagged time is undecided.
   claim if not result.is_all_clear() {
-    (any first: Int, second: Int, slot: Int { is_double_booked(by_new, first, second, slot) })
+    has_long_clash(by_new, plan)
+      or has_stand_in_clash(by_new, received)
       or has_work_on_leave(by_new, plan)
       or any duty in plan.duties {
         any flag in find_flags(duty, plan.period) { flag.decision is none }
@@ -125,19 +144,60 @@ pub fn Review.of(
     if plan.duties.get(at) is some(duty) { find_flags(duty, plan.period) } else { List<Flag>() }
   })
 
-  Review {
+  created = find_clashes(duties, slots, :created)
+  existing = find_clashes(duties, slots, :existing)
+  are_clashes_settled =
+    are_settled(duties, created, received) and are_settled(duties, existing, received)
+  prove every first: Int, second: Int, slot: Size {
+    if share_assistant(duties, first, second) {
+      needs_attention_at(duties[first], duties[second], received, slot)
+        == (is_too_long(by_new, plan, first, second, slot)
+          or clashes_as_stand_in(by_new, received, first, second, slot))
+    }
+  }
+
+  review = Review {
     period: plan.period,
     duties,
     flags,
     handovers: plan.handovers,
     moved,
-    received,
     has_leave: not plan.leave.is_empty(),
     on_leave: by_new.map(entry => work_on_leave(entry, plan.leave, plan.period)),
-    created: find_clashes(duties, slots, :created),
-    existing: find_clashes(duties, slots, :existing),
+    created,
+    existing,
     cleared: find_clashes(duties, slots, :cleared),
+    are_clashes_settled,
   }
+
+  prove every clash in review.created + review.existing {
+    review.marks_rightly(clash, by_new, plan)
+  } by {
+    marked_rightly(review, clash, by_new, plan)
+  }
+
+  review
+}
+
+fn are_settled(duties: [Compared], found: [Clash], received: [Move]) -> Bool {
+  proved require every clash in found {
+    share_assistant(duties, clash.first, clash.second)
+      and are_overlaps(duties[clash.first], duties[clash.second], clash.spans)
+  }
+
+  claim result or any clash in found {
+    any slot: Size {
+      needs_attention_at(duties[clash.first], duties[clash.second], received, slot)
+    }
+  }
+
+  claim every first: Int, second: Int, slot: Size {
+    if result and is_listed(found, first, second, slot) {
+      not needs_attention_at(duties[first], duties[second], received, slot)
+    }
+  }
+
+  found.all(clash => is_settled(duties[clash.first], duties[clash.second], clash.spans, received))
 }
 
 // A span that only the old roster has is never agreed.
@@ -145,24 +205,8 @@ pub fn Review.is_agreed(self, clash: Clash, span: Span) -> Bool {
   is_agreed_at(@duties[clash.first], @duties[clash.second], span.start)
 }
 
-// True if the assistant works for either client as a stand-in at a time when they have both.
-fn Review.is_stand_in_clash(self, clash: Clash) -> Bool {
-  (one, other) = (@duties[clash.first], @duties[clash.second])
-  @received.any(move => {
-    move.stand_in == one.assistant
-      and (move.client == one.client or move.client == other.client)
-      and move.slots.any(slot => one.by_new[slot] and other.by_new[slot])
-  })
-}
-
-// A stand-in's clash needs attention even if it's agreed, by rule 9 of NOTES.md.
-fn Review.is_settled(self, clash: Clash) -> Bool {
-  clash.spans.all(span => @is_agreed(clash, span)) and not @is_stand_in_clash(clash)
-}
-
 pub fn Review.is_all_clear(self) -> Bool {
-  @created.all(clash => @is_settled(clash))
-    and @existing.all(clash => @is_settled(clash))
+  @are_clashes_settled
     and @on_leave.all(of_duty => of_duty.is_empty())
     and @flags.all(of_duty => of_duty.all(flag => flag.decision is not none))
 }
