@@ -95,6 +95,7 @@ proof fn judged_alike(one: [Bool], other: [Bool], earlier: Size, later: Size, al
 
   claim overlap_exceeds(one, other, earlier, allowed) == overlap_exceeds(one, other, later, allowed)
 
+  // A stretch that has either slot can be widened to have both.
   prove every start: Int, end: Int {
     if start <= later and earlier < end and overlap_throughout(one, other, start, end) {
       overlap_throughout(one, other, min(start, earlier), max(end, later + 1))
