@@ -22,7 +22,7 @@ That saves rosters/roster.txt, saves the old writer's version as rosters/old-ros
 | Exit code | Meaning |
 |-|-|
 | 0 | The rosters are saved, and nothing needs attention. |
-| 1 | The rosters are saved, but the new one has a clash, work on leave or a time to decide. |
+| 1 | The rosters are saved, but the new one has a clash that isn't [agreed](#agreed-clashes), a stand-in's clash, work on leave or a time to decide. |
 | 2 | The input is wrong, and nothing is saved. |
 | 3 | A roster or the report couldn't be written, or the old reader's check failed. |
 
@@ -48,8 +48,9 @@ time that it skips or repeats at the roster's edge may not be flagged.
 **The plan,** as in [example/plan.json](example/plan.json), has:
 - `first_week`, a Monday in Manila, and the number of `weeks`.
 - `assistants`, a list of names.
-- `clients`, each with a `name` and a `zone`. They may have `holidays`, and an `old_offset` for the
-  old writer to use in place of the zone's first offset.
+- `clients`, each with a `name` and a `zone`. They may have `holidays`, a
+  [`max_overlap`](#agreed-clashes), and an `old_offset` for the old writer to use in place of the
+  zone's first offset.
 - `bookings`, each with an `assistant`, a `client`, `days` from `mon` to `sun`, and `from` and `to` by
   the client's clock. Unless `to` is later than `from`, the shift ends the next day.
 - `handovers` and `leave`, if any, as [below](#handovers-and-leave).
@@ -103,6 +104,25 @@ An entry is refused, even outside the roster's weeks, for an unlisted name, a st
 assistant, a `client` with whom the assistant has no booking, `last` before `first`, only one of
 `from` and `to`, or a time off the quarter hour.
 
+## Agreed clashes
+A client who doesn't mind sharing their assistant for a while can have a `max_overlap`, from `00:00`
+to `23:45`. It's `00:00` if it's left out, and it changes nothing in either roster.
+
+    {"name": "Acme", "zone": "New York", "max_overlap": "01:00"}
+
+A clash is agreed if it lasts no longer than the smaller of its two clients' `max_overlap`. It's then
+no reason to exit with 1, and its lines are marked. If Brill allows an hour too, the example has:
+
+    New clashes:
+      Maria for Brill and Acme: Tue 2027-03-16 21:00 to 22:00 (agreed)
+
+- Its length is the whole unbroken stretch in the new roster, even across midnight or a week's end,
+  and even if the report splits it between "New clashes" and "Clashes in both rosters".
+- Each stretch is judged alone, and so is each pair of clients.
+- Lines under "Clashes only in the old roster" are never marked.
+- **A stand-in's clash exits with 1 even if it's marked as agreed.** That's one in which any of the
+  hours came from a handover.
+
 ## The roster
 Each assistant and client have a base week of 672 bits, and a dated replacement for each week that
 differs. [legacy/roster_reader.py](legacy/roster_reader.py) describes the format. The old writer is
@@ -114,6 +134,9 @@ beside it, and both run in a sandbox with no access to your files or the network
 - **Set `old_offset` before changing a table's first offset,** as when you add an earlier season or
   drop a past one. Otherwise the old writer's roster moves with it, and a new clash can be listed as
   one that both rosters have.
+- **Only the part of a clash that's inside the roster's weeks counts.** One that runs past the first
+  Monday's start or the last Sunday's end may be agreed, even in both rosters that share it, though
+  the whole of it is longer than a client allows.
 - **Look-alike letters can hide a clash.** Maria with a Cyrillic a is another assistant, so if both
   are listed, no clash between them is found.
 
@@ -149,10 +172,14 @@ beside it, and both run in a sandbox with no access to your files or the network
   found, even as a stand-in, and it counts as new just when the old roster doesn't have it. Each flag,
   decided or not, and each of those clashes has a line in the report. The line's wording and the
   heading that it's under are only tested.
+- **Agreed clashes.** Each client's `max_overlap` is read as written. A line for a clash in the new
+  roster ends with "(agreed)" just when both clients allow its whole stretch within the roster's
+  weeks, and one for a clash only in the old roster never does. Which values are valid, and that they
+  change nothing in either roster's file, are only tested.
 - **The outcome.** If a run exits with 0 or 1, each roster was saved to its file, the new one last,
-  and the whole report was printed. It's 1 just when there's such a clash, work on leave or an
-  undecided time. No roster is changed or removed if the input is refused. The files' names, and which
-  failures count as 2 and which as 3, are only tested.
+  and the whole report was printed. It's 1 just when there's a clash that's longer than either client
+  allows, a stand-in's clash, work on leave or an undecided time. No roster is changed or removed if
+  the input is refused. The files' names, and which failures count as 2 and which as 3, are only tested.
 
 **Checked on every run:** the old reader sees exactly the intended hours in the new roster, with no
 duty listed twice, and the booked assistants and clients in the old one, or nothing is saved.
@@ -162,9 +189,9 @@ that the command doesn't crash, what the old writer is given, and all of the Pyt
 - Random agencies, with dates at the ends of the calendar and clocks that jump by up to two days, go
   through the whole command. The roster, the report and the exit code have to match a plain model's.
   So do those of agencies whose tables start or end on either side of the roster's edges, and of
-  agencies with handovers, swaps and leave.
+  agencies with handovers, swaps, leave and agreed clashes.
 - A year in 16 real zones, with every kind of decision, is compared with Python's zoneinfo.
 - Saving is tried with kills, power cuts, a failing disk, links and two runs at once.
 - A year for 500 assistants with three clients each is run, which takes 5 to 10 seconds. With
   `weeks` mistyped as 52000, it has to be refused within 10. It's also run with about 26,000 entries
-  each of handovers and leave.
+  each of handovers and leave, and with 7,500 agreed clashes.
