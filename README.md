@@ -141,51 +141,53 @@ beside it, and both run in a sandbox with no access to your files or the network
   are listed, no clash between them is found.
 
 ## How sure it is
-**Proved,** for any input that's accepted. Each proof stops where its last sentence says.
+**Proved,** for any input that's accepted, and within the roster's weeks. Where part of a rule is only
+tested, the rule says so.
 - **The input.** An assistant and client get just the shifts, holidays and decisions that the plan
-  gives them, and a clock table has just the changes that it lists. No two assistants' names differ
-  only in case, outer spaces or how an accent is encoded. The roster starts at Monday's midnight in
-  Manila. Parsing the JSON, with its zones, offsets and day names, is only tested, and so are
-  accepting a valid plan and refusing names that differ only in inner spaces or invisible characters.
-- **Covered weeks.** No roster is saved unless each booked client's table says that it covers every
-  quarter hour of the roster. Weeks are refused as uncovered only if such a table falls short, and
-  just the zones that do are blamed. Wording that as a message, how soon it comes, and which `covers`
-  are valid are only tested.
-- **Exactly once.** Each booked quarter hour that's due in the roster's weeks gets a Manila quarter
-  hour to itself, and no other is filled. A shift that starts on a holiday isn't booked. An ordinary
-  time is worked once, whatever was decided about its date. A skipped or repeated one is worked as
-  the table of choices says, and until it's decided, not at all or the first time round. Once the
-  plan is read, a decision is refused just when two booked times would need one of this roster's
-  quarter hours. Turning these hours into the file's text is checked on every run.
-- **Handovers** are read as written, in order. Each of those quarter hours is worked by the stand-in
-  of the first handover that would take it, or else by the booked assistant. So each client always
-  has as many assistants as with no handovers, and nothing changes outside their times. A stand-in
-  is only said to work a quarter hour twice if they would. Which entries are valid, the order of new
-  duties, that none of them is empty, and the "Handed over" section are only tested.
-- **Leave** is read as written. Just the quarter hours that the new roster gives someone during their
-  leave are found, and each is in a line of the report. The lines' wording, order and heading, and
-  that an unbroken stretch has just one, are only tested.
+  gives them. Handovers, leave, each `max_overlap` and each table's changes are taken as written. The
+  roster starts at Monday's midnight in Manila. Reading the two JSON files, with their zones, offsets
+  and day names, is only tested, and so is which input is valid.
+- **Names.** No two booked assistants' names differ only in case, outer spaces or how an accent is
+  encoded. The same rule for clients and stand-ins, and for inner spaces and invisible characters, is
+  only tested.
+- **Covered weeks.** No roster is saved unless each booked client's table says that it covers the whole
+  roster. Weeks are refused as uncovered only if such a table falls short, and just those zones are
+  blamed. How soon the refusal comes is only tested.
+- **Exactly once.** Each booked quarter hour gets a Manila quarter hour to itself, and no other is
+  filled. A shift that starts on a holiday isn't booked.
+- **Decisions.** A skipped or repeated time is worked as the table of choices says. Until it's decided,
+  a skipped time isn't worked, and a repeated one is worked the first time round. No decision changes
+  an ordinary time. A valid decision is refused just when it would put two booked times in one quarter
+  hour.
+- **Handovers.** Each quarter hour is worked by the stand-in of the first handover that would take it,
+  or else by the booked assistant. So each client always has as many assistants as with no handovers,
+  and nothing changes outside a handover's time. A plan is refused for making a stand-in work a quarter
+  hour twice only if it would. The order of new duties, and that none is empty, are only tested.
+- **Leave.** All work on leave is found and has a line in the report, and no other work counts as that.
 - **The base week** is the most common, and the earliest of a tie, so no other would need fewer
   replacements. That the file has this base is only tested.
-- **Flags and clashes.** Every booked time that's skipped or repeated in those weeks is flagged, and
-  no ordinary time is. Every quarter hour in which the new roster gives an assistant two clients is
-  found, even as a stand-in, and it counts as new just when the old roster doesn't have it. Each flag,
-  decided or not, and each of those clashes has a line in the report. The line's wording and the
-  heading that it's under are only tested.
-- **Agreed clashes.** Each client's `max_overlap` is read as written. A line for a clash in the new
-  roster ends with "(agreed)" just when both clients allow its whole stretch within the roster's
-  weeks, and one for a clash only in the old roster never does. Which values are valid, and that they
-  change nothing in either roster's file, are only tested.
-- **The outcome.** If a run exits with 0 or 1, each roster was saved to its file, the new one last,
-  and the whole report was printed. It's 1 just when there's a clash that's longer than either client
-  allows, a stand-in's clash, work on leave or an undecided time. No roster is changed or removed if
-  the input is refused. The files' names, and which failures count as 2 and which as 3, are only tested.
+- **Flags.** Every booked time that's skipped or repeated is flagged, and no ordinary time is. Each
+  flag has a line in the report, whether it's decided or not.
+- **Clashes.** Whenever the new roster gives an assistant two clients, even as a stand-in, the clash is
+  found and has a line in the report. It counts as new just when the old roster doesn't have it.
+- **Agreed clashes.** A clash counts as agreed just when both clients allow its whole stretch, and one
+  that's only in the old roster never does. That `max_overlap` changes neither roster's file is only
+  tested.
+- **The outcome.** If a run exits with 0 or 1, both rosters were saved, the new one last, and the whole
+  report was printed. It's 1 just when there's a clash that isn't agreed, a stand-in's clash, work on
+  leave or an undecided time. No roster is changed or removed if the input is refused. The files'
+  names, and which failures count as 2 and which as 3, are only tested.
+
+**What the report and the messages say is only tested.** The proofs show that each flag, clash and
+stretch of work on leave has a line, and that an agreed clash's line is marked. They don't show that a
+line has the right names, dates, times or heading, or that there are no wrong lines or marks besides.
+Nor do they cover the sections on handovers, hours that differ and clashes only in the old roster.
 
 **Checked on every run:** the old reader sees exactly the intended hours in the new roster, with no
 duty listed twice, and the booked assistants and clients in the old one, or nothing is saved.
 
-**Also only tested:** the report's lists of hours that differ and of clashes only in the old roster,
-that the command doesn't crash, what the old writer is given, and all of the Python.
+**Also only tested:** that the command doesn't crash, what the old writer is given, and all of the
+Python. The tests include these:
 - Random agencies, with dates at the ends of the calendar and clocks that jump by up to two days, go
   through the whole command. The roster, the report and the exit code have to match a plain model's.
   So do those of agencies whose tables start or end on either side of the roster's edges, and of
