@@ -48,3 +48,56 @@ Each of these was seen, and none breaks a written rule. "The example" is the one
 8. **Would you ever hand a whole agency to one name,** such as "Unstaffed" for a day's closure? In a
    year for 500 assistants with three clients each, handing everyone's hours on one day to one
    stand-in takes 100 s in place of 7, and prints 41 MB, with a clash for each pair who overlap.
+
+## 2027-01-08, a second look at the same code (2241e00)
+**One small bug was found,** which loses no data. No wrong roster or report was found. All of this went
+through the built command:
+- A nightly shift in all 599 of zoneinfo's zones, for 2011 and for 2027. Every bit matched zoneinfo.
+- 500 random agencies with handovers and leave, each written whole and then as two shorter rosters.
+  191 had a stand-in work twice, and were refused both ways. The other 309 gave the same hours, flags,
+  clashes and work on leave both ways, and again with their entries doubled and reordered.
+- Other ways to write moments, offsets, times and dates; files with a byte-order mark, CRLF, UTF-16 or
+  Latin-1; and names like the roster's own lines, such as `END`, `DUTY` and `2027-03-15`.
+- A release that was moved and run through a link, from a folder with its own `legacy/`; other time
+  zones, locales and Python settings; odd folder names, hard links, linked inputs and a held lock.
+- 10,000 assistants for a week (7 s), two for 52,000 weeks (6 s), and a year for 500 with 300 holidays
+  for each client (6 s), 5,000 open-ended handovers (9 s), 120,000 bookings (30 s) or eight short
+  shifts a day for each client (37 s).
+
+### Bug: a linked input is refused if the link is in the output folder
+Someone keeps a folder for each month, with a link to one shared file of clock tables. From the
+project's top:
+
+    mkdir march && ln -s ../example/clocks.json march/clocks.json
+    tmp/main example/plan.json march/clocks.json march
+
+**The right answer** is to save both rosters in march/, print example/report.txt and exit with 1. The
+same two inputs do that when the folder is `march/rosters`. README.md keeps exit code 2 for wrong
+input, and these are the example's own files. NOTES.md refuses a link only under a roster's name.
+
+**The program** saves nothing and exits with 2. It prints a long line that begins `Limits: denied a
+read of "march/clocks.json"` and advises editing package.stet, which isn't shipped, and then:
+
+    coverage: "march/clocks.json": access is denied
+
+A release does the same. So does a linked plan, a linked folder that holds the tables, or `.` as the
+output folder from within march/. A link to a file that's also in the output folder is accepted.
+
+### For the owner to decide
+The eight points above are still open. These were seen too, and none breaks a written rule. Cases 9,
+11 and 12 leave out Paolo's booking.
+
+9. **Should an unlikely clock change be refused or pointed out?** In the example, mistype the offset of
+   New York's March change as `-05:00`, so that it changes nothing. It exits with 0 and misses both
+   clashes. With `+04:00` and three weeks it does the same, and Acme's hours are eight hours early.
+   README.md says that a table is trusted, but unlike a missing change, these slips show in the table.
+10. **Should a shift that starts within a repeated hour be able to run unbroken from its first start?**
+    Book Paolo for Coral on Sundays from 02:30 to 06:00, and decide 2027-04-04. With `first` he works
+    from 23:30 to 00:00 in Manila, and then from 01:00 to 04:00. With `both` the gap is from 00:00 to
+    00:30. Only `second` leaves no gap, and it starts at 00:30. Each exits with 0.
+11. **Should a handover that moves nothing need attention?** Hand Maria's hours for Acme to Paolo from
+    2027-03-15 to 2027-03-26, and then, as if he had fallen ill, all of his to Ana for the same dates.
+    Paolo keeps the eight hours, and it exits with 0. The ticket asks that received hours aren't passed
+    on. The second handover's line says "00:00 hours", and gives no reason.
+12. **Point 4 goes beyond apostrophes.** `Peña` and `Pena`, `Ma. Cruz` and `Ma Cruz`, and `Ana-Mae` with
+    a plain and a non-breaking hyphen can each be listed together, and then hide both clashes.
