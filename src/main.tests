@@ -239,6 +239,96 @@ test "a zone with no booking may fall short, but still needs a valid covers" wit
   })
 }
 
+test "a mistyped clock change exits with 2, and saves nothing" with scenarios {
+  (weeks, offset) = each((4, "-05:00"), (3, "+04:00"))
+  bookings = """
+    \{"assistant": "Maria", "client": "Brill", "days": ["tue", "fri"], "from": "09:00", "to": "14:00"},
+    \{"assistant": "Maria", "client": "Acme", "days": ["tue"], "from": "09:00", "to": "13:00"}
+    """
+  with_example(() => {
+    write_file("plan", example_with_bookings(bookings).replace(`"weeks": 4`, "\"weeks\": {weeks}"))
+    write_file("clocks", example_clocks.replace(`"-04:00"`, json.quote(offset)))
+    refused = run_command("plan clocks out")
+    expect (refused.exit_code, refused.stdout) == (2, "")
+    expect rosters_in("out") is (none, none)
+    expect refused.stderr.contains("New York.changes[0]: the offset goes from -05:00 to {offset}")
+    expect refused.stderr.contains(`"confirmed": true`)
+  })
+}
+
+test "an unlikely change is refused even in an unused table, and outside covers" with scenarios {
+  confirmed = each("", `, "confirmed": false`, `, "confirmed": null`)
+  casey = `"Casey": {"offset": "+11:00", `
+    + `"covers": {"from": "2027-01-01T00:00:00+00:00", "until": "2028-01-01T00:00:00+00:00"}, `
+    + `"changes": [{"at": "2026-03-08T16:00:00Z", "offset": "+07:45"`
+    + confirmed
+    + "}]}, "
+  with_example(() => {
+    write_file("clocks", example_clocks.replace(`"London"`, casey + `"London"`))
+    refused = run_command("plan clocks out")
+    expect (refused.exit_code, refused.stdout) == (2, "")
+    expect refused.stderr.contains("Casey.changes[0]: the offset goes from +11:00 to +07:45")
+  })
+}
+
+test "a confirmed change works whatever its size, and one of three hours needn't be confirmed"
+    with scenarios {
+  plan = """
+    \{
+      "first_week": "2011-12-26",
+      "weeks": 2,
+      "assistants": ["Maria", "Paolo"],
+      "clients": [\{"name": "Acme", "zone": "Apia"}, \{"name": "Brill", "zone": "Casey"}],
+      "bookings": [
+        \{"assistant": "Maria", "client": "Acme", "days": ["tue"], "from": "09:00", "to": "11:00"},
+        \{"assistant": "Paolo", "client": "Brill", "days": ["wed"], "from": "09:00", "to": "10:00"}
+      ]
+    }
+    """
+  covers = `"covers": {"from": "2011-10-01T00:00:00Z", "until": "2012-03-01T00:00:00Z"}`
+  clocks = """
+    \{
+      "Apia": \{"offset": "-10:00", {covers}, "changes": [
+        \{"at": "2011-12-30T00:00:00-10:00", "offset": "+14:00", "confirmed": true},
+        \{"at": "2012-01-04T00:00:00Z", "offset": "+14:00", "confirmed": true}
+      ]},
+      "Casey": \{"offset": "+08:00", {covers}, "changes": [
+        \{"at": "2011-10-27T18:00:00Z", "offset": "+11:00"},
+        \{"at": "2012-02-21T17:00:00Z", "offset": "+08:00"}
+      ]}
+    }
+    """
+  expected = """
+    Roster of 2 weeks from 2011-12-26, in Manila time
+
+    To decide: none
+
+    Decided: none
+
+    New clashes: none
+
+    Clashes in both rosters: none
+
+    Clashes only in the old roster: none
+
+    Hours that differ from the old roster:
+      Maria for Acme: 04:00 hours, and 04:00 in the old roster
+        + Tue 2012-01-03 03:00 to 05:00
+        - Wed 2012-01-04 03:00 to 05:00
+      Paolo for Brill: 02:00 hours, and 02:00 in the old roster
+        + Wed 2011-12-28 06:00 to 07:00
+        - Wed 2011-12-28 09:00 to 10:00
+        + Wed 2012-01-04 06:00 to 07:00
+        - Wed 2012-01-04 09:00 to 10:00
+
+    """
+  with_example(() => {
+    write_file("plan", plan)
+    write_file("clocks", clocks)
+    expect run_command("plan clocks out") == CommandResult { exit_code: 0, stdout: expected }
+  })
+}
+
 test "a handover mends the example's clashes, but work on leave still exits with 1" with scenarios {
   lists = """
     "decisions": [
