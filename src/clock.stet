@@ -1,7 +1,8 @@
 // A client's wall clock, as its table of clock changes describes it.
 import ./quarters { Instant, LocalTime, Offset, per_day }
 
-pub data Change { at: Instant, offset: Offset }
+// A change is confirmed if the table's author says that it's no typo, however unlikely it looks.
+pub data Change { at: Instant, offset: Offset, is_confirmed: Bool = false }
 
 // What a table is good for: the instants from `from` up to but not including `until`.
 pub data Covers { from: Instant, until: Instant } where from < until
@@ -16,6 +17,12 @@ pub type ClockTable {
 }
   claim every later in 0..@changes.size {
     every earlier in 0..later { @changes[earlier].at + min_change_gap <= @changes[later].at }
+  }
+
+  // Unless it's confirmed, a change moves the clock, and by three hours at most.
+  claim every index, change in @changes {
+    before = if index == 0 { @first_offset } else { @changes[index - 1].offset }
+    change.is_confirmed or 1 <= (change.offset - before).abs() <= 12
   }
 
 pub data ChangeTooSoon {}

@@ -28,7 +28,7 @@ pub UtcOffset is FromText {
 
 data ZoneInput is Json { offset: UtcOffset, covers: CoversInput, changes: List<ChangeInput> = [] }
 data CoversInput is Json { from: Moment, until: Moment }
-data ChangeInput is Json { at: Moment, offset: UtcOffset }
+data ChangeInput is Json { at: Moment, offset: UtcOffset, confirmed: Bool? }
 
 pub fn read_clocks(source: [u8]) -> Map<Text, ClockTable> {
   zones = json.decode_strict<Map<Text, ZoneInput>>(source) catch e {
@@ -50,6 +50,7 @@ fn table_of(name: Str, zone: ZoneInput) -> ClockTable {
       and every at, given in zone.changes {
         result.changes[at].at * 900_000_000 == given.at.micros()
           and result.changes[at].offset == given.offset.quarters
+          and result.changes[at].is_confirmed == (given.confirmed == true)
       }
   }
 
@@ -69,7 +70,8 @@ fn table_of(name: Str, zone: ZoneInput) -> ClockTable {
   for index, change in zone.changes {
     place = "{name}.changes[{index}]"
     at = instant_at(place, change.at)
-    clock.add(Change { at, offset: change.offset.quarters }) catch _ {
+    is_confirmed = change.confirmed else false
+    clock.add(Change { at, offset: change.offset.quarters, is_confirmed }) catch _ {
       fail BadInput { message: "{place}: must be at least two days after the change before it" }
     }
   }

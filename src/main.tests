@@ -6,8 +6,9 @@ import server/scenarios {
 }
 import ./model { Outcome, predict }
 import ./odd_agencies {
-  client_names, clocks_file, draw_agency, draw_agency_with_any_covers,
-  draw_agency_with_max_overlaps, draw_agency_with_stand_ins, plan_file,
+  client_names, clients_of, clocks_file, draw_agency, draw_agency_with_any_covers,
+  draw_agency_with_doubtful_changes, draw_agency_with_max_overlaps, draw_agency_with_stand_ins,
+  plan_file,
 }
 import ./old_system { OldSystem }
 
@@ -998,6 +999,24 @@ test "whatever the tables cover, a roster is refused just when the model's is" (
 
     named_zones = client_names.filter(name => stderr.contains(json.quote(name)))
     expect Set.of(named_zones) == agency.uncovered_clients()
+  })
+}
+
+test "whatever is confirmed, the outcome is the model's, and the first doubt is named" (seed: u64)
+    with scenarios {
+  agency = draw_agency_with_doubtful_changes(seed)
+  with_example(() => {
+    write_file("plan", plan_file(agency))
+    write_file("clocks", clocks_file(agency))
+    CommandResult { exit_code, stdout, stderr } = run_command("plan clocks out")
+    expect Outcome { exit_code, report: stdout, roster: read_file("out/roster.txt") }
+      == predict(agency)
+
+    doubts = clients_of(agency).filter_map(client => {
+      client.zone.first_doubt().map(index => "{client.name}.changes[{index}]")
+    })
+
+    if doubts.first() is some(place) { expect stderr.starts_with("coverage: clocks: {place}: ") }
   })
 }
 

@@ -3,7 +3,15 @@
 import time
 
 // `from` and `until` are what the table covers. Each change is an instant and an offset.
-pub data Zone { offset: Int, from: Int, until: Int, changes: List<(Int, Int)> }
+// `confirmed` has the JSON of that field for the changes that give it, by their instants.
+pub data Zone {
+  offset: Int,
+  from: Int,
+  until: Int,
+  changes: List<(Int, Int)>,
+  confirmed: Map<Int, Text> = Map(),
+}
+
 pub data Client { name: Text, zone: Zone, holidays: List<Int>, old_offset: Int? }
 pub data Booking { weekdays: List<Int>, from: Int, to: Int }
 
@@ -42,6 +50,14 @@ fn Agency.has(self, instant: Int) -> Bool { 0 <= instant - @start() < @weeks * 6
 
 pub fn Zone.offset_at(self, instant: Int) -> Int {
   @changes.last_where(((at, _)) => at <= instant)?.1 else @offset
+}
+
+// Returns the position of the first change that needs to be confirmed, and isn't.
+pub fn Zone.first_doubt(self) -> Int? {
+  @changes.find_where(((at, offset)) => {
+    minutes = 15 * (offset - @offset_at(at - 1))
+    (minutes == 0 or minutes > 180 or minutes < -180) and @confirmed.get(at) != "true"
+  })
 }
 
 fn booked_times(agency: Agency, pair: Pair) -> List<Int> {
@@ -280,6 +296,7 @@ pub fn predict(agency: Agency) -> Outcome {
   booked = agency.pairs.map(pair => work_out(agency, pair))
   all = after_handovers(agency, booked)
   if not agency.uncovered_clients().is_empty()
+      or agency.pairs.any(pair => pair.client.zone.first_doubt() is not none)
       or (booked + all).any(worked => Set.of(worked.by_new).size < worked.by_new.size) {
     return Outcome { exit_code: 2, report: "", roster: none }
   }

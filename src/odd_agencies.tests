@@ -47,6 +47,7 @@ fn draw_zone(edit rng: Rng, agency: Agency) -> Zone {
   for instant in instants {
     offset = draw_offset(edit rng, offset)
     zone.changes.push((instant, offset))
+    if zone.first_doubt() is not none { zone.confirmed[instant] = "true" }
   }
 
   zone
@@ -113,6 +114,27 @@ pub fn draw_agency_with_any_covers(seed: u64) -> Agency {
     (from, until) = (edges[first], pick(edit rng, edges[first + 1..]))
     for edit pair in agency.pairs {
       if pair.client.name == name { pair.client.zone = Zone { ..pair.client.zone, from, until } }
+    }
+  }
+
+  agency
+}
+
+// Draws an agency whose clocks move by about nothing or three hours, with or without `confirmed`.
+pub fn draw_agency_with_doubtful_changes(seed: u64) -> Agency {
+  var agency = draw_agency(seed), rng = random.new(~seed)
+  for client in clients_of(agency) {
+    var zone = Zone { ..client.zone, changes: [], confirmed: Map() }
+    for (at, _) in client.zone.changes {
+      step = pick(edit rng, [-13, -12, -1, 0, 1, 12, 13, rng.below(49) - 24])
+      zone.changes.push((at, (zone.offset_at(at) + step).clamp(-95, 95)))
+      if rng.below(4) > 0 {
+        zone.confirmed[at] = ["true", "true", "false", "null"][rng.below(4)]
+      }
+    }
+
+    for edit pair in agency.pairs {
+      if pair.client.name == client.name { pair.client.zone = zone }
     }
   }
 
@@ -194,7 +216,7 @@ fn moment_text(at: Int) -> Text {
   json.quote("{date_of(at.floor_div(96))}T{clock_text(at.floor_mod(96))}:00Z")
 }
 
-fn clients_of(agency: Agency) -> List<Client> {
+pub fn clients_of(agency: Agency) -> List<Client> {
   by_name = Map.of(agency.pairs, pair => (pair.client.name, pair.client))
   agency.clients.map(name => by_name[name])
 }
@@ -205,7 +227,8 @@ pub fn clocks_file(agency: Agency) -> Text {
     zone = client.zone
     covers = "\{\"from\": {moment_text(zone.from)}, \"until\": {moment_text(zone.until)}}"
     changes = zone.changes.map(((at, offset)) => {
-      "\{\"at\": {moment_text(at)}, \"offset\": {offset_text(offset)}}"
+      confirmed = zone.confirmed.get(at).map(value => ", \"confirmed\": {value}") else ""
+      "\{\"at\": {moment_text(at)}, \"offset\": {offset_text(offset)}{confirmed}}"
     })
 
     "{json.quote(client.name)}: "
