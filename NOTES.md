@@ -19,6 +19,7 @@
 9. Work on leave is always reported, and so is a stand-in's clash. Neither ever exits with 0.
 10. A clash that's longer than either client allows is never marked as agreed, and never exits with 0.
 11. `max_overlap` changes nothing in roster.txt or old-roster.txt.
+12. No roster is saved from a table with an unconfirmed change of nothing, or of more than three hours.
 
 ## Other rules
 - The roster's format is the one that the old writer and reader in `legacy/` define.
@@ -63,6 +64,7 @@
 - A table's `offset` is the one before its first listed change, wherever `covers` starts. Changes
   that are listed outside `covers` apply like any other.
 - A zone's changes have to be at least two days apart, so that no time occurs more than twice.
+  `confirmed` doesn't lift that, and a change that breaks both rules is refused as too soon.
 - The weeks have to be within the years 2 to 9998, for the sake of Python's dates. Any other date
   may be in the years 0 to 9999. `weeks` has no limit of its own.
 - Unknown and repeated JSON fields are refused.

@@ -45,6 +45,12 @@ exactly at `until`. Otherwise the command exits with 2, and names the zones that
 List any change within two days of either end of `covers`, even one that's outside it. Otherwise a
 time that it skips or repeats at the roster's edge may not be flagged.
 
+A change that leaves the offset as it was, or moves it by more than three hours either way, is taken
+for a typo. The command exits with 2 and names it, even in an unused table or outside `covers`. If the
+change is right, confirm it. `false` and `null` count as left out.
+
+    {"at": "2011-12-30T00:00:00-10:00", "offset": "+14:00", "confirmed": true}
+
 **The plan,** as in [example/plan.json](example/plan.json), has:
 - `first_week`, a Monday in Manila, and the number of `weeks`.
 - `assistants`, a list of names.
@@ -131,6 +137,8 @@ beside it, and both run in a sandbox with no access to your files or the network
 ## Limits
 - **A table is trusted within what it says it covers.** If a change is missing there, the hours are
   wrong and nothing says so. So add the new changes whenever you extend `covers`.
+- **Smaller slips in a table go unnoticed,** such as `-03:00` for `-04:00`, or a change on the wrong
+  date. They move hours too, and can hide a clash.
 - **Set `old_offset` before changing a table's first offset,** as when you add an earlier season or
   drop a past one. Otherwise the old writer's roster moves with it, and a new clash can be listed as
   one that both rosters have.
@@ -153,6 +161,8 @@ tested, the rule says so.
 - **Covered weeks.** No roster is saved unless each booked client's table says that it covers the whole
   roster. Weeks are refused as uncovered only if such a table falls short, and just those zones are
   blamed. How soon the refusal comes is only tested.
+- **Unlikely changes.** No table has an unconfirmed change of nothing, or of more than three hours.
+  That the other changes are accepted is only tested.
 - **Exactly once.** Each booked quarter hour gets a Manila quarter hour to itself, and no other is
   filled. A shift that starts on a holiday isn't booked.
 - **Decisions.** A skipped or repeated time is worked as the table of choices says. Until it's decided,
@@ -190,8 +200,8 @@ duty listed twice, and the booked assistants and clients in the old one, or noth
 Python. The tests include these:
 - Random agencies, with dates at the ends of the calendar and clocks that jump by up to two days, go
   through the whole command. The roster, the report and the exit code have to match a plain model's.
-  So do those of agencies whose tables start or end on either side of the roster's edges, and of
-  agencies with handovers, swaps, leave and agreed clashes.
+  So do those of agencies whose tables start or end on either side of the roster's edges, or have
+  unconfirmed changes, and of agencies with handovers, swaps, leave and agreed clashes.
 - A year in 16 real zones, with every kind of decision, is compared with Python's zoneinfo.
 - Saving is tried with kills, power cuts, a failing disk, links and two runs at once.
 - A year for 500 assistants with three clients each is run, which takes 5 to 10 seconds. With

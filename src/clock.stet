@@ -1,5 +1,5 @@
 // A client's wall clock, as its table of clock changes describes it.
-import ./quarters { Instant, LocalTime, Offset, per_day }
+import ./quarters { Instant, LocalTime, Offset, per_day, per_hour }
 
 // A change is confirmed if the table's author says that it's no typo, however unlikely it looks.
 pub data Change { at: Instant, offset: Offset, is_confirmed: Bool = false }
@@ -9,6 +9,8 @@ pub data Covers { from: Instant, until: Instant } where from < until
 
 // An offset is under a day, so with changes this far apart no local time occurs more than twice.
 const min_change_gap = 2 * per_day
+
+const max_unconfirmed_jump = 3 * per_hour
 
 pub type ClockTable {
   pub readonly first_offset: Offset,
@@ -27,12 +29,17 @@ pub type ClockTable {
 
 pub data ChangeTooSoon {}
 
+// The change looks like a typo. `before` is the offset that it would replace.
+pub data UnconfirmedChange { before: Offset }
+
 pub fn ClockTable.new(first_offset: Offset, covers: Covers) -> ClockTable {
   ClockTable { first_offset, covers }
 }
 
 pub fn ClockTable.add(edit self, change: Change) {
-  claim fails == ((old @changes).last() is some(last) and change.at < last.at + min_change_gap)
+  spec is_too_soon = (old @changes).last() is some(last) and change.at < last.at + min_change_gap
+  spec step = change.offset - ((old @changes).last()?.offset else old @first_offset)
+  claim fails == (is_too_soon or not (change.is_confirmed or 1 <= step.abs() <= 12))
   claim if succeeds {
     @changes == old @changes + [change]
       and @first_offset == old @first_offset
@@ -41,6 +48,12 @@ pub fn ClockTable.add(edit self, change: Change) {
 
   if @changes.last() is some(last) and change.at < last.at + min_change_gap {
     fail ChangeTooSoon {}
+  }
+
+  before = @changes.last()?.offset else @first_offset
+  jump = (change.offset - before).abs()
+  if (jump == 0 or jump > max_unconfirmed_jump) and not change.is_confirmed {
+    fail UnconfirmedChange { before }
   }
 
   @changes.push(change)

@@ -32,13 +32,20 @@ test "the first and last offsets hold outside the table" {
 
 test "a whole day can be skipped, as Samoa's was" {
   var clock = ClockTable.new(-40, covers)
-  clock.add(Change { at: 1000, offset: 56 })
+  clock.add(Change { at: 1000, offset: 56, is_confirmed: true })
   expect clock.find(959) == :once(999) and clock.find(1056) == :once(1000)
   expect clock.find(each(960..1056)) is :skipped(_, _)
 }
 
 test "a change must come at least two days after the last" {
   var clock = summer_time()
-  expect clock.add(Change { at: each(500, 2000, 2191), offset: 0 }) fails ChangeTooSoon {}
-  clock.add(Change { at: 2192, offset: 0 })
+  expect clock.add(Change { at: each(500, 2000, 2191), offset: -16 }) fails ChangeTooSoon {}
+  clock.add(Change { at: 2192, offset: -16 })
+}
+
+test "a change of nothing, or of more than three hours, has to be confirmed" {
+  var clock = summer_time()
+  offset = each(-33, -20, -7)
+  expect clock.add(Change { at: 2500, offset }) fails UnconfirmedChange { before: -20 }
+  clock.add(Change { at: 2500, offset, is_confirmed: true })
 }

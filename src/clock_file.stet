@@ -1,7 +1,7 @@
 // Reads the JSON file of clock change tables, which has one for each zone.
 import json { Json }
 import time
-import ./clock { Change, ClockTable, Covers }
+import ./clock { Change, ChangeTooSoon, ClockTable, Covers, UnconfirmedChange }
 import ./quarters { Instant, Offset }
 
 // A mistake in an input file. The message says where it is.
@@ -71,12 +71,23 @@ fn table_of(name: Str, zone: ZoneInput) -> ClockTable {
     place = "{name}.changes[{index}]"
     at = instant_at(place, change.at)
     is_confirmed = change.confirmed else false
-    clock.add(Change { at, offset: change.offset.quarters, is_confirmed }) catch _ {
-      fail BadInput { message: "{place}: must be at least two days after the change before it" }
+    clock.add(Change { at, offset: change.offset.quarters, is_confirmed }) catch e {
+      reason = match e {
+        ChangeTooSoon(_) => "must be at least two days after the change before it"
+        UnconfirmedChange { before } => doubt(UtcOffset { quarters: before }, change.offset)
+      }
+
+      fail BadInput { message: "{place}: {reason}" }
     }
   }
 
   clock
+}
+
+fn doubt(before: UtcOffset, after: UtcOffset) -> Text {
+  size = if before == after { "no change" } else { "more than three hours" }
+  "the offset goes from {before} to {after}, which is {size}. "
+    + `Correct it, or add "confirmed": true if it's right`
 }
 
 fn instant_at(place: Str, moment: Moment) -> Instant {

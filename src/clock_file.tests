@@ -33,6 +33,18 @@ test "a change must be on a quarter hour, and in order" {
 test "a mistake in a zone is refused with the zone's name" {
   (right, wrong, message) = each(
     (`"offset": "-05:00", `, "", `"New York.offset": is needed`),
+    (
+      "-04:00",
+      "+04:00",
+      "New York.changes[0]: the offset goes from -05:00 to +04:00, which is more than three hours. "
+        + `Correct it, or add "confirmed": true if it's right`,
+    ),
+    (
+      "-04:00",
+      "-05:00",
+      "New York.changes[0]: the offset goes from -05:00 to -05:00, which is no change. "
+        + `Correct it, or add "confirmed": true if it's right`,
+    ),
     (`"-04:00"`, "-4", `"New York.changes[0].offset": must be a string`),
     (
       "00Z",
