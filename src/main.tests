@@ -793,7 +793,7 @@ test "agreeing to the example's clashes changes only their lines, since a time i
   })
 }
 
-test "a clash is measured across a week's end, but not past the roster's" with scenarios {
+test "a clash is measured across a week's end, and isn't agreed at the roster's" with scenarios {
   bookings = """
     \{"assistant": "Maria", "client": "Brill", "days": ["sun"], "from": "12:00", "to": "16:45"},
     \{"assistant": "Maria", "client": "Acme", "days": ["sun"], "from": "10:15", "to": "14:00"}
@@ -808,9 +808,9 @@ test "a clash is measured across a week's end, but not past the roster's" with s
     New clashes: none
 
     Clashes in both rosters:
-      Maria for Brill and Acme: Mon 2027-02-01 00:00 to 00:45 (agreed)
+      Maria for Brill and Acme: Mon 2027-02-01 00:00 to 00:45 (not agreed: roster's edge)
       Maria for Brill and Acme: Sun 2027-02-07 23:15 to Mon 2027-02-08 00:45
-      Maria for Brill and Acme: Sun 2027-02-14 23:15 to 24:00 (agreed)
+      Maria for Brill and Acme: Sun 2027-02-14 23:15 to 24:00 (not agreed: roster's edge)
 
     Clashes only in the old roster: none
 
@@ -823,6 +823,59 @@ test "a clash is measured across a week's end, but not past the roster's" with s
   with_example(() => {
     write_file("plan", with_max_overlaps(plan, "01:00", "01:00"))
     expect run_command("plan clocks out") == CommandResult { exit_code: 1, stdout: expected }
+  })
+}
+
+// Runs the week from 2027-01-11, in which Maria works for Acme on Sunday from 10:00 to 12:00, and
+// for Brill at these times. Both allow an hour.
+fn run_sunday_nights(for_brill: [(Str, Str)]) -> CommandResult {
+  on_sunday = `{"assistant": "Maria", "days": ["sun"], `
+  var bookings = on_sunday + `"client": "Acme", "from": "10:00", "to": "12:00"}`
+  for (from, to) in for_brill {
+    bookings.add(", {on_sunday}\"client\": \"Brill\", \"from\": \"{from}\", \"to\": \"{to}\"}")
+  }
+
+  plan = example_with_bookings(bookings)
+    .replace("2027-03-08", "2027-01-11")
+    .replace(`"weeks": 4`, `"weeks": 1`)
+  write_file("plan", with_max_overlaps(plan, "01:00", "01:00"))
+  run_command("plan clocks out")
+}
+
+fn sunday_nights_report(first: Str, last: Str) -> Text {
+  """
+    Roster of 1 week from 2027-01-11, in Manila time
+
+    To decide: none
+
+    Decided: none
+
+    New clashes: none
+
+    Clashes in both rosters:
+      Maria for Acme and Brill: Mon 2027-01-11 {first}
+      Maria for Acme and Brill: Sun 2027-01-17 {last}
+
+    Clashes only in the old roster: none
+
+    Hours that differ from the old roster: none
+
+    """
+}
+
+test "a two-hour clash isn't agreed by the rosters that each have an hour of it" with scenarios {
+  mark = "(not agreed: roster's edge)"
+  stdout = sunday_nights_report("00:00 to 01:00 {mark}", "23:00 to 24:00 {mark}")
+  with_example(() => {
+    expect run_sunday_nights([("15:00", "17:00")]) == CommandResult { exit_code: 1, stdout }
+  })
+}
+
+test "a clash that stops a quarter hour short of the roster's edge is agreed" with scenarios {
+  stdout = sunday_nights_report("00:15 to 01:00 (agreed)", "23:00 to 23:45 (agreed)")
+  with_example(() => {
+    expect run_sunday_nights([("15:00", "15:45"), ("16:15", "17:00")])
+      == CommandResult { exit_code: 0, stdout }
   })
 }
 
