@@ -14,6 +14,15 @@ pub spec fn overlap_exceeds(one: [Bool], other: [Bool], slot: Int, allowed: Int)
   }
 }
 
+// True if some hours before or after the roster would put the slot in such a stretch.
+spec fn overlap_may_exceed(one: [Bool], other: [Bool], slot: Int, allowed: Int) -> Bool {
+  any start: Int, end: Int {
+    start <= slot < end
+      and end - start > allowed
+      and every at in start..end { one.get(at) != false and other.get(at) != false }
+  }
+}
+
 fn overlap_at(one: Compared, other: Compared, slot: Int) -> Bool {
   one.by_new.get(slot) == true and other.by_new.get(slot) == true
 }
@@ -30,6 +39,11 @@ pub fn is_agreed_at(one: Compared, other: Compared, slot: Size) -> Bool {
         slot,
         min(one.max_overlap, other.max_overlap),
       ))
+
+  // Whatever the rosters before and after this one hold, an agreed clash isn't too long.
+  claim if result {
+    not overlap_may_exceed(one.by_new, other.by_new, slot, min(one.max_overlap, other.max_overlap))
+  }
 
   if not overlap_at(one, other, slot) { return false }
 

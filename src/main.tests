@@ -7,8 +7,8 @@ import server/scenarios {
 import ./model { Outcome, predict }
 import ./odd_agencies {
   client_names, clients_of, clocks_file, draw_agency, draw_agency_with_any_covers,
-  draw_agency_with_doubtful_changes, draw_agency_with_max_overlaps, draw_agency_with_stand_ins,
-  plan_file,
+  draw_agency_with_doubtful_changes, draw_agency_with_max_overlaps, draw_agency_with_short_clashes,
+  draw_agency_with_stand_ins, plan_file,
 }
 import ./old_system { OldSystem }
 
@@ -1097,5 +1097,17 @@ test "with any max_overlaps, the outcome is the model's, and neither roster chan
     write_file("plan", plan_file(model.Agency { ..agency, max_overlaps: Map() }))
     _ = run_command("plan clocks without")
     expect rosters_in("out") == rosters_in("without")
+  })
+}
+
+test "wherever a short clash falls, its marks and the exit code are the model's" (seed: u64)
+    with scenarios {
+  agency = draw_agency_with_short_clashes(seed)
+  with_example(() => {
+    write_file("plan", plan_file(agency))
+    write_file("clocks", clocks_file(agency))
+    CommandResult { exit_code, stdout, .. } = run_command("plan clocks out")
+    expect Outcome { exit_code, report: stdout, roster: read_file("out/roster.txt") }
+      == predict(agency)
   })
 }

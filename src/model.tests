@@ -219,15 +219,23 @@ fn Worked.leave_lines(self, agency: Agency) -> List<Text> {
   stretches(times, 32).map(((_, text)) => "{@names()}: {text}")
 }
 
-// Returns the times that are in an unbroken stretch of at most this length.
-fn in_short_stretches(times: [Int], longest: Int) -> Set<Int> {
+// Returns the mark for each time that's in an unbroken stretch of at most this length.
+fn marks(agency: Agency, times: [Int], longest: Int) -> Map<Int, Text> {
   var runs = List<List<Int>>()
   for at in times.sorted() {
     if runs.last()?.last() != at - 1 { runs.push([]) }
     runs[runs.size - 1].push(at)
   }
 
-  Set.of(runs.filter(run => run.size <= longest).flat_map(run => run))
+  var found = Map<Int, Text>()
+  for run in runs.filter(run => run.size <= longest) {
+    is_at_edge = run.has(agency.start()) or run.has(agency.end() - 1)
+    for at in run {
+      found[at] = if is_at_edge { " (not agreed: roster's edge)" } else { " (agreed)" }
+    }
+  }
+
+  found
 }
 
 // `pick` is given when two pairs overlap in the new roster, and when in the old one.
@@ -238,9 +246,9 @@ fn clash_lines(agency: Agency, all: [Worked], pick: fn([Int], [Int]) -> List<Int
       if one.pair.assistant != other.pair.assistant { continue }
       in_new = both(one.by_new, other.by_new)
       limits = [one, other].map(worked => agency.max_overlaps.get(worked.pair.client.name) else 0)
-      agreed = in_short_stretches(in_new, min(limits[0], limits[1]))
+      marked = marks(agency, in_new, min(limits[0], limits[1]))
       for (start, text) in stretches(pick(in_new, both(one.by_old, other.by_old)), 32) {
-        mark = if agreed.has(start - 32) { " (agreed)" } else { "" }
+        mark = marked.get(start - 32) else ""
         lines.push("{one.names()} and {other.pair.client.name}: {text}{mark}")
       }
     }

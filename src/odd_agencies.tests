@@ -205,6 +205,37 @@ pub fn draw_agency_with_max_overlaps(seed: u64) -> Agency {
   agency
 }
 
+// Returns the `from` and `to` of up to two hours, which start at Manila's midnight or near it.
+fn draw_times_near_midnight(edit rng: Rng) -> (Int, Int) {
+  from = (rng.below(8) - 5).floor_mod(96)
+  (from, (from + 1 + rng.below(8)) % 96)
+}
+
+// Draws an agency whose clashes are about as long as its clients allow, and all near midnight, so
+// that many touch or just miss the roster's edges. Handovers take parts of them.
+pub fn draw_agency_with_short_clashes(seed: u64) -> Agency {
+  var rng = random.new(seed)
+  var agency = Agency { first_day: monday_in_2027, weeks: 1, assistants, clients: client_names }
+  zone = Zone { offset: 32, from: agency.start(), until: agency.end(), changes: [] }
+  for name in client_names {
+    agency.max_overlaps[name] = pick(edit rng, [8, 4, rng.below(8)])
+    client = Client { name, zone, holidays: [], old_offset: 30 + rng.below(5) }
+    (from, to) = draw_times_near_midnight(edit rng)
+    bookings: List<Booking> = [Booking { weekdays: [1, 2 + rng.below(5), 7], from, to }]
+    assistant = assistants[pick(edit rng, [0, 0, 0, 1])]
+    agency.pairs.push(Pair { assistant, client, bookings, decisions: Map() })
+  }
+
+  for _ in 0..rng.below(4) {
+    first = agency.first_day - 1 + rng.below(8)
+    times = draw_times_near_midnight(edit rng)
+    dates = Dates { first, last: first + rng.below(7), times }
+    agency.handovers.push(Handover { ..draw_handover(edit rng, agency), dates })
+  }
+
+  agency
+}
+
 fn list(items: [Text]) -> Text { "[{items.join(", ")}]" }
 fn quoted(items: [Text]) -> Text { list(items.map(item => json.quote(item))) }
 
