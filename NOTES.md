@@ -18,6 +18,7 @@
    has as many assistants as with no handovers.
 9. Work on leave is always reported, and so is a stand-in's clash. Neither ever exits with 0.
 10. A clash that's longer than either client allows is never marked as agreed, and never exits with 0.
+    That includes any part outside the roster, so a clash at the roster's edge is never agreed.
 11. `max_overlap` changes nothing in roster.txt or old-roster.txt.
 12. No roster is saved from a table with an unconfirmed change of nothing, or of more than three hours.
 

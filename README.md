@@ -125,6 +125,8 @@ no reason to exit with 1, and its lines are marked. If Brill allows an hour too,
 - Its length is the whole unbroken stretch in the new roster, even across midnight or a week's end,
   and even if the report splits it between "New clashes" and "Clashes in both rosters".
 - Each stretch is judged alone, and so is each pair of clients.
+- One that's short enough, but includes the roster's [first or last quarter hour](#limits), ends with
+  "(not agreed: roster's edge)". One that's too long has no mark.
 - Lines under "Clashes only in the old roster" are never marked.
 - **A stand-in's clash exits with 1 even if it's marked as agreed.** That's one in which any of the
   hours came from a handover.
@@ -142,9 +144,9 @@ beside it, and both run in a sandbox with no access to your files or the network
 - **Set `old_offset` before changing a table's first offset,** as when you add an earlier season or
   drop a past one. Otherwise the old writer's roster moves with it, and a new clash can be listed as
   one that both rosters have.
-- **Only the part of a clash that's inside the roster's weeks counts.** One that runs past the first
-  Monday's start or the last Sunday's end may be agreed, even in both rosters that share it, though
-  the whole of it is longer than a client allows.
+- **A clash at the roster's edge is never agreed.** One that includes the first Monday's first quarter
+  hour or the last Sunday's last may go on in the roster before or after. So it exits with 1, even if
+  it really stops there.
 - **Look-alike letters can hide a clash.** Maria with a Cyrillic a is another assistant, so if both
   are listed, no clash between them is found.
 
@@ -180,8 +182,9 @@ tested, the rule says so.
   flag has a line in the report, whether it's decided or not.
 - **Clashes.** Whenever the new roster gives an assistant two clients, even as a stand-in, the clash is
   found and has a line in the report. It counts as new just when the old roster doesn't have it.
-- **Agreed clashes.** A clash counts as agreed just when both clients allow its whole stretch, and one
-  that's only in the old roster never does. That `max_overlap` changes neither roster's file is only
+- **Agreed clashes.** A clash counts as agreed just when both clients allow its whole stretch, and it
+  doesn't touch the roster's edge. So it isn't too long, whatever the rosters on either side hold. One
+  that's only in the old roster is never agreed. That `max_overlap` changes neither roster's file is only
   tested.
 - **The outcome.** If a run exits with 0 or 1, both rosters were saved, the new one last, and the whole
   report was printed. It's 1 just when there's a clash that isn't agreed, a stand-in's clash, work on

@@ -3,6 +3,9 @@ import ./clashes { Compared }
 import ./handover { Move }
 import ./spans { Span, covers }
 
+// Whether a clash is agreed, or else why it isn't.
+pub type Verdict = agreed | too_long | at_edge
+
 spec fn overlap_throughout(one: [Bool], other: [Bool], start: Int, end: Int) -> Bool {
   every slot in start..end { one.get(slot) == true and other.get(slot) == true }
 }
@@ -14,12 +17,21 @@ pub spec fn overlap_exceeds(one: [Bool], other: [Bool], slot: Int, allowed: Int)
   }
 }
 
-// True if some hours before or after the roster would put the slot in such a stretch.
+// True if both slots are in one unbroken stretch, all of which both have.
+pub spec fn in_one_stretch(one: [Bool], other: [Bool], slot: Int, another: Int) -> Bool {
+  overlap_throughout(one, other, min(slot, another), max(slot, another) + 1)
+}
+
+pub spec fn reaches_edge(one: [Bool], other: [Bool], slot: Int) -> Bool {
+  in_one_stretch(one, other, slot, 0) or in_one_stretch(one, other, slot, one.size - 1)
+}
+
+// True if some hours before or after the roster would make the slot's stretch exceed `allowed`.
 spec fn overlap_may_exceed(one: [Bool], other: [Bool], slot: Int, allowed: Int) -> Bool {
   any start: Int, end: Int {
-    start <= slot < end
-      and end - start > allowed
-      and every at in start..end { one.get(at) != false and other.get(at) != false }
+    start <= slot < end and end - start > allowed and every at in start..end {
+      at < 0 or at >= one.size or (one.get(at) == true and other.get(at) == true)
+    }
   }
 }
 
@@ -27,25 +39,25 @@ fn overlap_at(one: Compared, other: Compared, slot: Int) -> Bool {
   one.by_new.get(slot) == true and other.by_new.get(slot) == true
 }
 
-// True if the new roster has both duties in this slot, and each client allows the whole unbroken
-// stretch that it's in.
-pub fn is_agreed_at(one: Compared, other: Compared, slot: Size) -> Bool {
-  claim result
-    == (one.by_new.get(slot) == true
-      and other.by_new.get(slot) == true
-      and not overlap_exceeds(
-        one.by_new,
-        other.by_new,
-        slot,
-        min(one.max_overlap, other.max_overlap),
-      ))
+pub spec fn verdict_at(one: Compared, other: Compared, slot: Int) -> Verdict? {
+  allowed = min(one.max_overlap, other.max_overlap)
+  if not overlap_at(one, other, slot) { return none }
+  if overlap_exceeds(one.by_new, other.by_new, slot, allowed) { return :too_long }
+  if reaches_edge(one.by_new, other.by_new, slot) { return :at_edge }
+  :agreed
+}
+
+// Judges the whole unbroken stretch that this slot is in. Returns none unless the new roster has
+// both duties there.
+pub fn judge(one: Compared, other: Compared, slot: Size) -> Verdict? {
+  claim result == verdict_at(one, other, slot)
 
   // Whatever the rosters before and after this one hold, an agreed clash isn't too long.
-  claim if result {
+  claim if result == :agreed {
     not overlap_may_exceed(one.by_new, other.by_new, slot, min(one.max_overlap, other.max_overlap))
   }
 
-  if not overlap_at(one, other, slot) { return false }
+  if not overlap_at(one, other, slot) { return none }
 
   // A stretch may last for months, so it's only measured until it's too long.
   allowed = min(one.max_overlap, other.max_overlap)
@@ -53,7 +65,11 @@ pub fn is_agreed_at(one: Compared, other: Compared, slot: Size) -> Bool {
   while end - start <= allowed and overlap_at(one, other, start - 1) { start -= 1 }
   while end - start <= allowed and overlap_at(one, other, end) { end += 1 }
   prove overlap_throughout(one.by_new, other.by_new, start, end)
-  end - start <= allowed
+  if end - start > allowed { return :too_long }
+
+  // It may go on in the roster before or after this one.
+  if start == 0 or end == one.by_new.size { return :at_edge }
+  :agreed
 }
 
 // True if the assistant works for either client as a stand-in at a time when they have both.
@@ -71,15 +87,13 @@ pub spec fn needs_attention_at(
   received: [Move],
   slot: Size,
 ) -> Bool {
-  allowed = min(one.max_overlap, other.max_overlap)
   is_received = any move in received {
     move.stand_in == one.assistant
       and (move.client == one.client or move.client == other.client)
       and move.slots.has(slot)
   }
 
-  overlap_at(one, other, slot)
-    and (is_received or overlap_exceeds(one.by_new, other.by_new, slot, allowed))
+  overlap_at(one, other, slot) and (is_received or verdict_at(one, other, slot) != :agreed)
 }
 
 pub spec fn are_overlaps(one: Compared, other: Compared, times: [Span]) -> Bool {
@@ -99,7 +113,7 @@ pub fn is_settled(one: Compared, other: Compared, times: [Span], received: [Move
   }
 
   proof starts_stand_for_spans(one, other, times)
-  times.all(span => is_agreed_at(one, other, span.start))
+  times.all(span => judge(one, other, span.start) == :agreed)
     and not is_stand_in_clash(one, other, received)
 }
 
@@ -108,6 +122,9 @@ proof fn judged_alike(one: [Bool], other: [Bool], earlier: Size, later: Size, al
   require earlier <= later, overlap_throughout(one, other, earlier, later + 1)
 
   claim overlap_exceeds(one, other, earlier, allowed) == overlap_exceeds(one, other, later, allowed)
+  claim every slot: Int {
+    in_one_stretch(one, other, earlier, slot) == in_one_stretch(one, other, later, slot)
+  }
 
   // A stretch that has either slot can be widened to have both.
   prove every start: Int, end: Int {
@@ -125,8 +142,7 @@ pub proof fn starts_stand_for_spans(one: Compared, other: Compared, times: [Span
   claim every span in times {
     every slot: Size {
       if span.has(slot) {
-        overlap_exceeds(one.by_new, other.by_new, span.start, allowed)
-          == overlap_exceeds(one.by_new, other.by_new, slot, allowed)
+        verdict_at(one, other, span.start) == verdict_at(one, other, slot)
       }
     }
   } by {

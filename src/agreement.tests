@@ -9,16 +9,31 @@ fn duty(client: Str, by_new: Str, max_overlap: Size) -> Compared {
   }
 }
 
+// Returns a letter for each slot's verdict.
+fn verdicts(one: Compared, other: Compared) -> Text {
+  var letters = ""
+  for slot in 0..one.by_new.size {
+    letters.add(match judge(one, other, slot) {
+      none => "."
+      some(:agreed) => "a"
+      some(:too_long) => "l"
+      some(:at_edge) => "e"
+    })
+  }
+
+  letters
+}
+
 test "each stretch is judged whole and alone, by the smaller max_overlap" {
-  (of_acme, of_brill, agreed) = each(
-    (0, 9, "..........."),
-    (1, 1, ".......#..."),
-    (9, 2, "##.....#.##"),
-    (2, 9, "##.....#.##"),
-    (3, 3, "##.###.#.##"),
+  (of_acme, of_brill, expected) = each(
+    (0, 9, "ll.lll.l.ll"),
+    (1, 1, "ll.lll.a.ll"),
+    (9, 2, "ee.lll.a.ee"),
+    (2, 9, "ee.lll.a.ee"),
+    (3, 3, "ee.aaa.a.ee"),
   )
 
   acme = duty("Acme", "##.#####.##", of_acme)
   brill = duty("Brill", "######.####", of_brill)
-  for slot, mark in agreed.bytes { expect is_agreed_at(acme, brill, slot) == (mark == '#') }
+  expect verdicts(acme, brill) == expected
 }

@@ -10,7 +10,7 @@ import ./clock_file { BadInput, read_clocks }
 import ./flags { find_flags }
 import ./plan { Plan, read_plan }
 import ./report { report }
-import ./review { Review, has_long_clash, has_stand_in_clash, has_work_on_leave }
+import ./review { Review, has_edge_clash, has_long_clash, has_stand_in_clash, has_work_on_leave }
 import ./writers { BadDecision, BadHandover, Misread, Written }
 
 // Turns clients' local hours into a roster of Manila weeks.
@@ -92,6 +92,11 @@ fn run(options: Options) -> u8 {
   // allows.
   claim if succeeds and result == 0 {
     any writers.write_new(plan) returned roster { not has_long_clash(roster.written.entries, plan) }
+  }
+
+  // Nor does it if a clash touches the roster's edge, past which it may go on.
+  claim if succeeds and result == 0 {
+    any writers.write_new(_) returned roster { not has_edge_clash(roster.written.entries) }
   }
 
   // Nor does it if a stand-in has a clash, however short.

@@ -1,4 +1,5 @@
 // Writes a review for a person to read.
+import ./agreement { Verdict }
 import ./clashes { Clash, Compared }
 import ./duty { Anomaly, Choice }
 import ./flags { Flag }
@@ -169,12 +170,23 @@ fn leave_lines(review: Review) -> List<Text> {
 }
 
 pub fn clash_line(review: Review, clash: Clash, span: Span) -> Text {
-  claim result.ends_with(" (agreed)") == review.is_agreed(clash, span)
+  claim result.ends_with(" (agreed)") == (review.verdict(clash, span) == :agreed)
 
   (one, other) = (review.duties[clash.first], review.duties[clash.second])
   time = span_text(review.period.manila_start(), span)
-  mark = if review.is_agreed(clash, span) { " (agreed)" } else { "" }
-  "{one.assistant} for {one.client} and {other.client}: {time}{mark}"
+  mark = mark_of(review.verdict(clash, span))
+  line = "{one.assistant} for {one.client} and {other.client}: {time}{mark}"
+
+  // The marks differ in their last letters.
+  prove if line.ends_with(" (agreed)") { line[line.size - 2] == 'd' }
+  prove if mark != "" { line[line.size - 2] == mark[mark.size - 2] }
+  line
+}
+
+table mark_of(verdict: Verdict?) -> Str {
+  some(:agreed)           => " (agreed)"
+  some(:at_edge)          => " (not agreed: roster's edge)"
+  some(:too_long) or none => ""
 }
 
 fn clash_lines(review: Review, found: [Clash]) -> List<Text> {

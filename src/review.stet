@@ -2,7 +2,7 @@
 part review_specs
 
 import ./agreement {
-  are_overlaps, is_agreed_at, is_settled, needs_attention_at, overlap_exceeds,
+  Verdict, are_overlaps, is_settled, judge, needs_attention_at, overlap_exceeds, reaches_edge,
   starts_stand_for_spans,
 }
 import ./clashes { Clash, Compared, find_clashes, is_listed, share_assistant }
@@ -88,17 +88,18 @@ pub fn Review.of(
     }
   }
 
-  // A line is agreed unless any of it is in a clash that's too long, or it's only in the old
+  // A line gets the verdict that's due to each of its slots, and none if it's only in the old
   // roster.
   claim every clash in result.created + result.existing {
     result.marks_rightly(clash, by_new, plan)
   }
 
   claim every clash in result.cleared {
-    every span in clash.spans { not result.is_agreed(clash, span) }
+    every span in clash.spans { result.verdict(clash, span) is none }
   }
 
   claim if has_long_clash(by_new, plan) { not result.is_all_clear() }
+  claim if has_edge_clash(by_new) { not result.is_all_clear() }
   claim if has_stand_in_clash(by_new, received) { not result.is_all_clear() }
 
   // All work on leave is listed, whether it's the assistant's own or received, and no other work.
@@ -110,10 +111,11 @@ pub fn Review.of(
 
   claim if has_work_on_leave(by_new, plan) { result.has_leave and not result.is_all_clear() }
 
-  // It only needs attention if a clash is too long or a stand-in's, someone works on leave, or a
-  // flagged time is undecided.
+  // It only needs attention if a clash is too long, at the edge or a stand-in's, someone works on
+  // leave, or a flagged time is undecided.
   claim if not result.is_all_clear() {
     has_long_clash(by_new, plan)
+      or has_edge_clash(by_new)
       or has_stand_in_clash(by_new, received)
       or has_work_on_leave(by_new, plan)
       or any duty in plan.duties {
@@ -152,6 +154,7 @@ pub fn Review.of(
     if share_assistant(duties, first, second) {
       needs_attention_at(duties[first], duties[second], received, slot)
         == (is_too_long(by_new, plan, first, second, slot)
+          or is_at_edge(by_new, first, second, slot)
           or clashes_as_stand_in(by_new, received, first, second, slot))
     }
   }
@@ -200,9 +203,9 @@ fn are_settled(duties: [Compared], found: [Clash], received: [Move]) -> Bool {
   found.all(clash => is_settled(duties[clash.first], duties[clash.second], clash.spans, received))
 }
 
-// A span that only the old roster has is never agreed.
-pub fn Review.is_agreed(self, clash: Clash, span: Span) -> Bool {
-  is_agreed_at(@duties[clash.first], @duties[clash.second], span.start)
+// A span that only the old roster has gets no verdict.
+pub fn Review.verdict(self, clash: Clash, span: Span) -> Verdict? {
+  judge(@duties[clash.first], @duties[clash.second], span.start)
 }
 
 pub fn Review.is_all_clear(self) -> Bool {

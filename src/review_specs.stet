@@ -13,6 +13,16 @@ pub spec fn has_long_clash(entries: [Entry], plan: Plan) -> Bool {
   any first: Int, second: Int, slot: Int { is_too_long(entries, plan, first, second, slot) }
 }
 
+// True if the slot is in a clash that includes the roster's first or last quarter hour.
+spec fn is_at_edge(entries: [Entry], first: Int, second: Int, slot: Int) -> Bool {
+  is_double_booked(entries, first, second, slot)
+    and reaches_edge(entries[first].coverage, entries[second].coverage, slot)
+}
+
+pub spec fn has_edge_clash(entries: [Entry]) -> Bool {
+  any first: Int, second: Int, slot: Int { is_at_edge(entries, first, second, slot) }
+}
+
 // True if two entries clash in a slot that either of them got through a handover.
 spec fn clashes_as_stand_in(
   entries: [Entry],
@@ -34,11 +44,17 @@ pub spec fn has_stand_in_clash(entries: [Entry], received: [Move]) -> Bool {
   }
 }
 
+spec fn verdict_due(entries: [Entry], plan: Plan, first: Int, second: Int, slot: Int) -> Verdict {
+  if is_too_long(entries, plan, first, second, slot) { return :too_long }
+  if is_at_edge(entries, first, second, slot) { return :at_edge }
+  :agreed
+}
+
 spec fn Review.marks_rightly(self, clash: Clash, entries: [Entry], plan: Plan) -> Bool {
   every span in clash.spans {
     every slot: Int {
       if span.has(slot) {
-        @is_agreed(clash, span) == not is_too_long(entries, plan, clash.first, clash.second, slot)
+        @verdict(clash, span) == verdict_due(entries, plan, clash.first, clash.second, slot)
       }
     }
   }
