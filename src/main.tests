@@ -879,6 +879,81 @@ test "a clash that stops a quarter hour short of the roster's edge is agreed" wi
   })
 }
 
+test "a stand-in's short clash exits with 1, and its line says why" with scenarios {
+  bookings = """
+    \{"assistant": "Maria", "client": "Brill", "days": ["tue", "fri"], "from": "09:00", "to": "14:00"},
+    \{"assistant": "Maria", "client": "Acme", "days": ["tue"], "from": "09:00", "to": "13:00"}
+    """
+  handover =
+    `{"assistant": "Maria", "stand_in": "Paolo", "first": "2027-03-15", "last": "2027-03-21"}`
+  plan = example_with_bookings(bookings)
+    .replace(`"bookings"`, `"handovers": [` + handover + `], "bookings"`)
+  with_example(() => {
+    write_file("plan", with_max_overlaps(plan, "01:00", "01:00"))
+    ran = run_command("plan clocks out")
+    expect ran.exit_code == 1
+    expect ran.stdout.contains(
+      "New clashes:\n"
+        + "  Maria for Brill and Acme: Tue 2027-03-23 21:00 to 22:00 (agreed)\n"
+        + "  Paolo for Acme and Brill: Tue 2027-03-16 21:00 to 22:00 (not agreed: stand-in)\n\n"
+    )
+  })
+}
+
+test "a stand-in's mark is on all of that stretch, even at the edge, and on no other"
+    with scenarios {
+  bookings = """
+    \{"assistant": "Maria", "client": "Brill", "days": ["tue"], "from": "09:00", "to": "14:30"},
+    \{"assistant": "Maria", "client": "Acme", "days": ["tue"], "from": "09:00", "to": "13:00"},
+    \{"assistant": "Paolo", "client": "Acme", "days": ["tue"], "from": "08:30", "to": "09:00"},
+    \{"assistant": "Maria", "client": "Brill", "days": ["sun"], "from": "15:00", "to": "16:00"},
+    \{"assistant": "Paolo", "client": "Acme", "days": ["sun"], "from": "10:30", "to": "11:00"}
+    """
+  handovers = """
+    \{"assistant": "Paolo", "stand_in": "Maria", "first": "2027-02-02", "last": "2027-02-02"},
+    \{"assistant": "Paolo", "stand_in": "Maria", "first": "2027-02-14", "last": "2027-02-14"}
+    """
+  expected = """
+    Roster of 2 weeks from 2027-02-01, in Manila time
+
+    To decide: none
+
+    Decided: none
+
+    Handed over:
+      Paolo to Maria for all clients, 2027-02-02 to 2027-02-02: 00:30 hours
+      Paolo to Maria for all clients, 2027-02-14 to 2027-02-14: 00:30 hours
+
+    Working on leave: none
+
+    New clashes:
+      Maria for Brill and Acme: Tue 2027-02-02 21:30 to 22:00 (not agreed: stand-in)
+      Maria for Brill and Acme: Sun 2027-02-14 23:30 to 24:00 (not agreed: stand-in)
+
+    Clashes in both rosters:
+      Maria for Brill and Acme: Tue 2027-02-02 22:00 to 22:30 (not agreed: stand-in)
+      Maria for Brill and Acme: Tue 2027-02-09 22:00 to 22:30 (agreed)
+
+    Clashes only in the old roster: none
+
+    Hours that differ from the old roster:
+      Maria for Acme: 09:00 hours, and 08:00 in the old roster
+        + Tue 2027-02-02 21:30 to 22:00
+        + Sun 2027-02-14 23:30 to 24:00
+      Paolo for Acme: 01:00 hours, and 02:00 in the old roster
+        - Tue 2027-02-02 21:30 to 22:00
+        - Sun 2027-02-14 23:30 to 24:00
+
+    """
+  plan = example_with_bookings(bookings)
+    .replace("2027-03-08", "2027-02-01")
+    .replace(`"weeks": 4`, "\"weeks\": 2, \"handovers\": [{handovers}]")
+  with_example(() => {
+    write_file("plan", with_max_overlaps(plan, "01:00", "01:00"))
+    expect run_command("plan clocks out") == CommandResult { exit_code: 1, stdout: expected }
+  })
+}
+
 test "with three clients at once, each pair is judged alone" with scenarios {
   bookings = """
     \{"assistant": "Maria", "client": "Brill", "days": ["tue"], "from": "09:00", "to": "14:30"},

@@ -156,11 +156,11 @@ test "an agreed clash needs no attention, but a longer one or work on leave does
   expect not review_plan(Plan { ..agreed, leave: [leave] }).is_all_clear()
 }
 
-test "a stand-in's clash is marked as agreed, and still needs attention" {
+test "a stand-in's clash isn't agreed, whichever of its duties was received" {
   var duties = sharing_an_hour
   if each(none, some(0), some(1)) is some(own) { duties[own].assistant = "Paolo" }
   review = review_plan(Plan { ..allowing(4, duties), handovers: [maria_to_paolo] })
-  expect report(review).contains("Sun 2027-03-07 18:00 to 19:00 (agreed)\n")
+  expect report(review).contains("Sun 2027-03-07 18:00 to 19:00 (not agreed: stand-in)\n")
   expect not review.is_all_clear()
 }
 
