@@ -93,7 +93,14 @@ fn options(zone: Zone, local: Int) -> List<(Int, Text)> {
 data Flagged { local: Int, is_decided: Bool, ending: Text }
 
 // The instants that a pair works in each roster. One that's in `by_new` twice is a collision.
-data Worked { pair: Pair, by_new: List<Int>, by_old: List<Int>, flagged: List<Flagged> }
+// `received` has those that someone else was booked for.
+data Worked {
+  pair: Pair,
+  by_new: List<Int>,
+  by_old: List<Int>,
+  flagged: List<Flagged>,
+  received: List<Int> = [],
+}
 
 fn work_out(agency: Agency, pair: Pair) -> Worked {
   var worked = Worked { pair, by_new: [], by_old: [], flagged: [] }
@@ -172,6 +179,12 @@ fn after_handovers(agency: Agency, booked: [Worked]) -> List<Worked> {
     }
   }
 
+  for edit worked in all {
+    Pair { assistant, client, .. } = worked.pair
+    of_others = booked.filter(given => given.pair.assistant != assistant)
+    worked.received = final_instants(agency, of_others, assistant, client.name)
+  }
+
   all
 }
 
@@ -220,7 +233,7 @@ fn Worked.leave_lines(self, agency: Agency) -> List<Text> {
 }
 
 // Returns the mark for each time that's in an unbroken stretch of at most this length.
-fn marks(agency: Agency, times: [Int], longest: Int) -> Map<Int, Text> {
+fn marks(agency: Agency, times: [Int], longest: Int, received: [Int]) -> Map<Int, Text> {
   var runs = List<List<Int>>()
   for at in times.sorted() {
     if runs.last()?.last() != at - 1 { runs.push([]) }
@@ -229,10 +242,15 @@ fn marks(agency: Agency, times: [Int], longest: Int) -> Map<Int, Text> {
 
   var found = Map<Int, Text>()
   for run in runs.filter(run => run.size <= longest) {
-    is_at_edge = run.has(agency.start()) or run.has(agency.end() - 1)
-    for at in run {
-      found[at] = if is_at_edge { " (not agreed: roster's edge)" } else { " (agreed)" }
+    mark = if run.any(at => received.has(at)) {
+      " (not agreed: stand-in)"
+    } else if run.has(agency.start()) or run.has(agency.end() - 1) {
+      " (not agreed: roster's edge)"
+    } else {
+      " (agreed)"
     }
+
+    for at in run { found[at] = mark }
   }
 
   found
@@ -246,7 +264,7 @@ fn clash_lines(agency: Agency, all: [Worked], pick: fn([Int], [Int]) -> List<Int
       if one.pair.assistant != other.pair.assistant { continue }
       in_new = both(one.by_new, other.by_new)
       limits = [one, other].map(worked => agency.max_overlaps.get(worked.pair.client.name) else 0)
-      marked = marks(agency, in_new, min(limits[0], limits[1]))
+      marked = marks(agency, in_new, min(limits[0], limits[1]), one.received + other.received)
       for (start, text) in stretches(pick(in_new, both(one.by_old, other.by_old)), 32) {
         mark = marked.get(start - 32) else ""
         lines.push("{one.names()} and {other.pair.client.name}: {text}{mark}")
@@ -255,17 +273,6 @@ fn clash_lines(agency: Agency, all: [Worked], pick: fn([Int], [Int]) -> List<Int
   }
 
   lines
-}
-
-// True if someone receives a quarter hour in which they also work for another client.
-fn has_stand_in_clash(agency: Agency, booked: [Worked], all: [Worked]) -> Bool {
-  booked.any(given => given.by_new.any(at => {
-    agency.taker(given.pair, at) is not none and all.any(other => {
-      other.pair.assistant == agency.worker(given.pair, at)
-        and other.pair.client.name != given.pair.client.name
-        and other.by_new.has(at)
-    })
-  }))
 }
 
 fn Worked.difference_lines(self) -> List<Text> {
@@ -316,8 +323,7 @@ pub fn predict(agency: Agency) -> Outcome {
   on_leave = all.flat_map(worked => worked.leave_lines(agency))
   has_entries = agency.handovers.size + agency.leave.size > 0
   not_agreed = (created + existing).filter(line => not line.ends_with(" (agreed)"))
-  is_all_clear =
-    (to_decide + on_leave + not_agreed).is_empty() and not has_stand_in_clash(agency, booked, all)
+  is_all_clear = (to_decide + on_leave + not_agreed).is_empty()
 
   monday = date_of(agency.first_day)
   var report = "Roster of {agency.weeks.with_noun("week", "weeks")} from {monday}, in Manila time\n"

@@ -111,6 +111,16 @@ pub fn Review.of(
 
   claim if has_work_on_leave(by_new, plan) { result.has_leave and not result.is_all_clear() }
 
+  // Nothing needs attention just when the report shows nothing that does.
+  claim result.is_all_clear()
+    == ((every clash in result.created + result.existing {
+      every span in clash.spans { result.verdict(clash, span) == :agreed }
+    })
+      and not has_work_on_leave(by_new, plan)
+      and every duty in plan.duties {
+        every flag in find_flags(duty, plan.period) { flag.decision is not none }
+      })
+
   // It only needs attention if a clash is too long, at the edge or a stand-in's, someone works on
   // leave, or a flagged time is undecided.
   claim if not result.is_all_clear() {
