@@ -1,9 +1,7 @@
 # Notes
 
 ## Open questions about the spec
-- **Should a stand-in's clash exit with 0 if it's agreed?** The ticket for `max_overlap` says that an
-  agreed clash is no reason to exit with 1, but doesn't mention stand-ins, and rule 9 says that their
-  clashes never exit with 0. Rule 9 is kept: such a clash is marked as agreed, and still exits with 1.
+None.
 
 ## Rules that must always hold
 1. Every booked quarter hour appears exactly once, even across midnight or the week's end, and
@@ -16,11 +14,15 @@
 7. Weeks that are covered are never refused as uncovered.
 8. A handover changes only who works, and only within its time. In every quarter hour, each client
    has as many assistants as with no handovers.
-9. Work on leave is always reported, and so is a stand-in's clash. Neither ever exits with 0.
+9. Work on leave is always reported, and so is a stand-in's clash. Neither ever exits with 0,
+   and a stand-in's clash is never agreed.
 10. A clash that's longer than either client allows is never marked as agreed, and never exits with 0.
     That includes any part outside the roster, so a clash at the roster's edge is never agreed.
 11. `max_overlap` changes nothing in roster.txt or old-roster.txt.
 12. No roster is saved from a table with an unconfirmed change of nothing, or of more than three hours.
+13. A run that saves its rosters exits with 0 just when every clash in the new roster is marked
+    "(agreed)", nothing is left to decide and nobody works on leave. If the report can't be printed,
+    it exits with 3.
 
 ## Other rules
 - The roster's format is the one that the old writer and reader in `legacy/` define.

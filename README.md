@@ -22,7 +22,7 @@ That saves rosters/roster.txt, saves the old writer's version as rosters/old-ros
 | Exit code | Meaning |
 |-|-|
 | 0 | The rosters are saved, and nothing needs attention. |
-| 1 | The rosters are saved, but the new one has a clash that isn't [agreed](#agreed-clashes), a stand-in's clash, work on leave or a time to decide. |
+| 1 | The rosters are saved, but the new one has a clash that isn't [agreed](#agreed-clashes), work on leave or a time to decide. |
 | 2 | The input is wrong, and nothing is saved. |
 | 3 | A roster or the report couldn't be written, or the old reader's check failed. |
 
@@ -116,8 +116,9 @@ to `23:45`. It's `00:00` if it's left out, and it changes nothing in either rost
 
     {"name": "Acme", "zone": "New York", "max_overlap": "01:00"}
 
-A clash is agreed if it lasts no longer than the smaller of its two clients' `max_overlap`. It's then
-no reason to exit with 1, and its lines are marked. If Brill allows an hour too, the example has:
+A clash is agreed if it lasts no longer than the smaller of its two clients' `max_overlap`, unless it's
+a stand-in's or at the roster's edge. It's then no reason to exit with 1, and its lines are marked. If
+Brill allows an hour too, the example has:
 
     New clashes:
       Maria for Brill and Acme: Tue 2027-03-16 21:00 to 22:00 (agreed)
@@ -125,11 +126,16 @@ no reason to exit with 1, and its lines are marked. If Brill allows an hour too,
 - Its length is the whole unbroken stretch in the new roster, even across midnight or a week's end,
   and even if the report splits it between "New clashes" and "Clashes in both rosters".
 - Each stretch is judged alone, and so is each pair of clients.
-- One that's short enough, but includes the roster's [first or last quarter hour](#limits), ends with
-  "(not agreed: roster's edge)". One that's too long has no mark.
 - Lines under "Clashes only in the old roster" are never marked.
-- **A stand-in's clash exits with 1 even if it's marked as agreed.** That's one in which any of the
-  hours came from a handover.
+
+Each line of a clash gets the first of these that fits its whole stretch:
+
+| The stretch | Its lines end with | Exits with 1 |
+|-|-|-|
+| is longer than either client allows | no mark | yes |
+| has any hours that came from a handover | `(not agreed: stand-in)` | yes |
+| includes the roster's [first or last quarter hour](#limits) | `(not agreed: roster's edge)` | yes |
+| is none of those | `(agreed)` | no |
 
 ## The roster
 Each assistant and client have a base week of 672 bits, and a dated replacement for each week that
@@ -182,18 +188,19 @@ tested, the rule says so.
   flag has a line in the report, whether it's decided or not.
 - **Clashes.** Whenever the new roster gives an assistant two clients, even as a stand-in, the clash is
   found and has a line in the report. It counts as new just when the old roster doesn't have it.
-- **Agreed clashes.** A clash counts as agreed just when both clients allow its whole stretch, and it
-  doesn't touch the roster's edge. So it isn't too long, whatever the rosters on either side hold. One
-  that's only in the old roster is never agreed. That `max_overlap` changes neither roster's file is only
-  tested.
+- **Agreed clashes.** A clash counts as agreed just when both clients allow its whole stretch, none of
+  it came from a handover, and it doesn't touch the roster's edge. So it isn't too long, whatever the
+  rosters on either side hold. One that's only in the old roster is never agreed. That `max_overlap`
+  changes neither roster's file is only tested.
 - **The outcome.** If a run exits with 0 or 1, both rosters were saved, the new one last, and the whole
-  report was printed. It's 1 just when there's a clash that isn't agreed, a stand-in's clash, work on
-  leave or an undecided time. No roster is changed or removed if the input is refused. The files'
-  names, and which failures count as 2 and which as 3, are only tested.
+  report was printed. It's 1 just when there's a clash that isn't agreed, work on leave or an undecided
+  time. No roster is changed or removed if the input is refused. The files' names, and which failures
+  count as 2 and which as 3, are only tested.
 
 **What the report and the messages say is only tested.** The proofs show that each flag, clash and
-stretch of work on leave has a line, and that an agreed clash's line is marked. They don't show that a
-line has the right names, dates, times or heading, or that there are no wrong lines or marks besides.
+stretch of work on leave has a line, and that a clash's line ends with "(agreed)" just when it's agreed.
+They don't show that a line has the right names, dates, times, heading or "not agreed" mark, or that
+there are no wrong lines besides.
 Nor do they cover the sections on handovers, hours that differ and clashes only in the old roster.
 
 **Checked on every run:** the old reader sees exactly the intended hours in the new roster, with no

@@ -1,10 +1,9 @@
 // Judges whether two clients have agreed to share their assistant for as long as a clash lasts.
 import ./clashes { Compared }
-import ./handover { Move }
 import ./spans { Span, covers }
 
 // Whether a clash is agreed, or else why it isn't.
-pub type Verdict = agreed | too_long | at_edge
+pub type Verdict = agreed | too_long | stand_in | at_edge
 
 spec fn overlap_throughout(one: [Bool], other: [Bool], start: Int, end: Int) -> Bool {
   every slot in start..end { one.get(slot) == true and other.get(slot) == true }
@@ -39,10 +38,19 @@ fn overlap_at(one: Compared, other: Compared, slot: Int) -> Bool {
   one.by_new.get(slot) == true and other.by_new.get(slot) == true
 }
 
+// True if any of the slot's stretch came to either duty through a handover.
+pub spec fn is_partly_received(one: Compared, other: Compared, slot: Int) -> Bool {
+  any at: Size {
+    in_one_stretch(one.by_new, other.by_new, slot, at)
+      and (one.received.has(at) or other.received.has(at))
+  }
+}
+
 pub spec fn verdict_at(one: Compared, other: Compared, slot: Int) -> Verdict? {
   allowed = min(one.max_overlap, other.max_overlap)
   if not overlap_at(one, other, slot) { return none }
   if overlap_exceeds(one.by_new, other.by_new, slot, allowed) { return :too_long }
+  if is_partly_received(one, other, slot) { return :stand_in }
   if reaches_edge(one.by_new, other.by_new, slot) { return :at_edge }
   :agreed
 }
@@ -67,54 +75,27 @@ pub fn judge(one: Compared, other: Compared, slot: Size) -> Verdict? {
   prove overlap_throughout(one.by_new, other.by_new, start, end)
   if end - start > allowed { return :too_long }
 
+  prove every at: Int {
+    in_one_stretch(one.by_new, other.by_new, slot, at) == (start <= at < end)
+  }
+
+  for at in start..end {
+    invariant every done in start..at {
+      not one.received.has(done) and not other.received.has(done)
+    }
+
+    if one.received.has(at) or other.received.has(at) { return :stand_in }
+  }
+
   // It may go on in the roster before or after this one.
   if start == 0 or end == one.by_new.size { return :at_edge }
   :agreed
-}
-
-// True if the assistant works for either client as a stand-in at a time when they have both.
-fn is_stand_in_clash(one: Compared, other: Compared, received: [Move]) -> Bool {
-  received.any(move => {
-    move.stand_in == one.assistant
-      and (move.client == one.client or move.client == other.client)
-      and move.slots.any(slot => overlap_at(one, other, slot))
-  })
-}
-
-pub spec fn needs_attention_at(
-  one: Compared,
-  other: Compared,
-  received: [Move],
-  slot: Size,
-) -> Bool {
-  is_received = any move in received {
-    move.stand_in == one.assistant
-      and (move.client == one.client or move.client == other.client)
-      and move.slots.has(slot)
-  }
-
-  overlap_at(one, other, slot) and (is_received or verdict_at(one, other, slot) != :agreed)
 }
 
 pub spec fn are_overlaps(one: Compared, other: Compared, times: [Span]) -> Bool {
   (every span in times { span.has(span.start) }) and every slot: Int {
     if covers(times, slot) { overlap_at(one, other, slot) }
   }
-}
-
-// True if two duties' clashes, which are in these spans, need no attention. A stand-in's clash
-// needs it even if it's agreed, by rule 9 of NOTES.md.
-pub fn is_settled(one: Compared, other: Compared, times: [Span], received: [Move]) -> Bool {
-  proved require are_overlaps(one, other, times)
-
-  claim result or any slot: Size { needs_attention_at(one, other, received, slot) }
-  claim every slot: Size {
-    if covers(times, slot) and needs_attention_at(one, other, received, slot) { not result }
-  }
-
-  proof starts_stand_for_spans(one, other, times)
-  times.all(span => judge(one, other, span.start) == :agreed)
-    and not is_stand_in_clash(one, other, received)
 }
 
 // Any two slots of one unbroken stretch get the same verdict.

@@ -17,6 +17,7 @@ fn verdicts(one: Compared, other: Compared) -> Text {
       none => "."
       some(:agreed) => "a"
       some(:too_long) => "l"
+      some(:stand_in) => "s"
       some(:at_edge) => "e"
     })
   }
@@ -36,4 +37,18 @@ test "each stretch is judged whole and alone, by the smaller max_overlap" {
   acme = duty("Acme", "##.#####.##", of_acme)
   brill = duty("Brill", "######.####", of_brill)
   expect verdicts(acme, brill) == expected
+}
+
+test "a short stretch is a stand-in's if any of it was received, even at the edge" {
+  (slot, expected) = each(
+    (0, "ss.lll.aa.ee"),
+    (4, "ee.lll.aa.ee"),
+    (6, "ee.lll.aa.ee"),
+    (7, "ee.lll.ss.ee"),
+    (8, "ee.lll.ss.ee"),
+  )
+
+  var duties = [duty("Acme", "##.######.##", 2), duty("Brill", "######.#####", 2)]
+  duties[each(0, 1)].received.add(slot)
+  expect verdicts(duties[0], duties[1]) == expected
 }

@@ -3,12 +3,14 @@ import ./placement { Coverage }
 import ./spans { Span, covers }
 
 // One duty's hours in each writer's roster, and the longest clash that its client allows.
+// `received` has the new roster's slots that came from handovers.
 pub data Compared {
   assistant: Text,
   client: Text,
   by_new: Coverage,
   by_old: Coverage,
   max_overlap: Size = 0,
+  received: Set<Size> = Set(),
 }
 
 pub type Status = created | existing | cleared

@@ -135,12 +135,16 @@ fn run(options: Options) -> u8 {
   }
 
   // Exiting with 0 or 1 means that the rosters were saved, and that the whole report was printed.
+  claim if succeeds { save_rosters returned _ }
+  claim before report(given) { Review.of(_, _, _, _, _) returned given }
   claim if succeeds {
-    save_rosters returned _
-      and any Review.of(_, _, _, _, _) returned reviewed {
-        io.printed() == report(reviewed).bytes
-          and result == if reviewed.is_all_clear() { 0 } else { 1 }
-      }
+    any report(_) returned text { io.printed() == text.bytes }
+  }
+
+  claim every Review.of(_, _, _, _, _) returned reviewed {
+    if succeeds {
+      result == if reviewed.is_all_clear() { 0 } else { 1 }
+    }
   }
 
   // Wrong input saves nothing.

@@ -185,6 +185,7 @@ pub fn clash_line(review: Review, clash: Clash, span: Span) -> Text {
 
 table mark_of(verdict: Verdict?) -> Str {
   some(:agreed)           => " (agreed)"
+  some(:stand_in)         => " (not agreed: stand-in)"
   some(:at_edge)          => " (not agreed: roster's edge)"
   some(:too_long) or none => ""
 }

@@ -2,8 +2,8 @@
 part review_specs
 
 import ./agreement {
-  Verdict, are_overlaps, is_settled, judge, needs_attention_at, overlap_exceeds, reaches_edge,
-  starts_stand_for_spans,
+  Verdict, are_overlaps, in_one_stretch, judge, overlap_exceeds, reaches_edge,
+  starts_stand_for_spans, verdict_at,
 }
 import ./clashes { Clash, Compared, find_clashes, is_listed, share_assistant }
 import ./flags { Flag, find_flags }
@@ -27,7 +27,7 @@ pub data Review {
   created: List<Clash>,
   existing: List<Clash>,
   cleared: List<Clash>,
-  are_clashes_settled: Bool,
+  are_clashes_agreed: Bool,
 }
 
 pub spec fn is_double_booked(entries: [Entry], first: Int, second: Int, slot: Int) -> Bool {
@@ -91,7 +91,7 @@ pub fn Review.of(
   // A line gets the verdict that's due to each of its slots, and none if it's only in the old
   // roster.
   claim every clash in result.created + result.existing {
-    result.marks_rightly(clash, by_new, plan)
+    result.marks_rightly(clash, by_new, plan, received)
   }
 
   claim every clash in result.cleared {
@@ -113,9 +113,8 @@ pub fn Review.of(
 
   // Nothing needs attention just when the report shows nothing that does.
   claim result.is_all_clear()
-    == ((every clash in result.created + result.existing {
-      every span in clash.spans { result.verdict(clash, span) == :agreed }
-    })
+    == (are_all_lines_agreed(result.duties, result.created)
+      and are_all_lines_agreed(result.duties, result.existing)
       and not has_work_on_leave(by_new, plan)
       and every duty in plan.duties {
         every flag in find_flags(duty, plan.period) { flag.decision is not none }
@@ -144,30 +143,13 @@ pub fn Review.of(
   claim every at in plan.duties.size..by_new.size { result.flags[at].is_empty() }
 
   slots = plan.period.slots()
-  duties = List.filled_by(by_new.size, at => Compared {
-    assistant: by_new[at].assistant,
-    client: by_new[at].client,
-    by_new: by_new[at].coverage,
-    by_old: if at < by_old.size { by_old[at].coverage } else { List.filled(slots, false) },
-    max_overlap: plan.max_overlap(by_new[at].client),
-  })
-
+  duties = compare(plan, by_new, by_old, received)
   flags = List.filled_by(by_new.size, at => {
     if plan.duties.get(at) is some(duty) { find_flags(duty, plan.period) } else { List<Flag>() }
   })
 
   created = find_clashes(duties, slots, :created)
   existing = find_clashes(duties, slots, :existing)
-  are_clashes_settled =
-    are_settled(duties, created, received) and are_settled(duties, existing, received)
-  prove every first: Int, second: Int, slot: Size {
-    if share_assistant(duties, first, second) {
-      needs_attention_at(duties[first], duties[second], received, slot)
-        == (is_too_long(by_new, plan, first, second, slot)
-          or is_at_edge(by_new, first, second, slot)
-          or clashes_as_stand_in(by_new, received, first, second, slot))
-    }
-  }
 
   review = Review {
     period: plan.period,
@@ -180,46 +162,89 @@ pub fn Review.of(
     created,
     existing,
     cleared: find_clashes(duties, slots, :cleared),
-    are_clashes_settled,
+    are_clashes_agreed: are_agreed(duties, created) and are_agreed(duties, existing),
   }
 
   prove every clash in review.created + review.existing {
-    review.marks_rightly(clash, by_new, plan)
+    review.marks_rightly(clash, by_new, plan, received)
   } by {
-    marked_rightly(review, clash, by_new, plan)
+    marked_rightly(review, clash, by_new, plan, received)
   }
+
+  proof agreed_unless_amiss(review, by_new, plan, received)
 
   review
 }
 
-fn are_settled(duties: [Compared], found: [Clash], received: [Move]) -> Bool {
+fn compare(plan: Plan, by_new: [Entry], by_old: [Entry], received: [Move]) -> List<Compared> {
+  claim result.size == by_new.size and every at, duty in result {
+    every slot: Size {
+      duty.received.has(slot) == is_received(by_new[at], received, slot)
+    }
+  }
+
+  moves_to = received.group_by(move => (move.stand_in, move.client))
+  List.filled_by(by_new.size, at => {
+    Entry { assistant, client, coverage } = by_new[at]
+    Compared {
+      assistant,
+      client,
+      by_new: coverage,
+      by_old: if at < by_old.size {
+        by_old[at].coverage
+      } else {
+        List.filled(plan.period.slots(), false)
+      },
+      max_overlap: plan.max_overlap(client),
+      received: slots_of(moves_to.get((assistant, client)) else []),
+    }
+  })
+}
+
+fn slots_of(moves: [Move]) -> Set<Size> {
+  claim every slot: Size {
+    result.has(slot) == any move in moves { move.slots.has(slot) }
+  }
+
+  Set.of(moves.flat_map(move => move.slots))
+}
+
+fn are_agreed(duties: [Compared], found: [Clash]) -> Bool {
   proved require every clash in found {
     share_assistant(duties, clash.first, clash.second)
       and are_overlaps(duties[clash.first], duties[clash.second], clash.spans)
   }
 
-  claim result or any clash in found {
-    any slot: Size {
-      needs_attention_at(duties[clash.first], duties[clash.second], received, slot)
+  claim result == are_all_slots_agreed(duties, found)
+  claim result == are_all_lines_agreed(duties, found)
+
+  prove every clash in found {
+    every span in clash.spans {
+      every slot: Size {
+        if span.has(slot) {
+          verdict_at(duties[clash.first], duties[clash.second], span.start)
+            == verdict_at(duties[clash.first], duties[clash.second], slot)
+        }
+      }
     }
+  } by {
+    starts_stand_for_spans(duties[clash.first], duties[clash.second], clash.spans)
   }
 
-  claim every first: Int, second: Int, slot: Size {
-    if result and is_listed(found, first, second, slot) {
-      not needs_attention_at(duties[first], duties[second], received, slot)
-    }
-  }
-
-  found.all(clash => is_settled(duties[clash.first], duties[clash.second], clash.spans, received))
+  found.all(clash => clash.spans.all(span => {
+    judge(duties[clash.first], duties[clash.second], span.start) == :agreed
+  }))
 }
 
 // A span that only the old roster has gets no verdict.
 pub fn Review.verdict(self, clash: Clash, span: Span) -> Verdict? {
+  claim result == verdict_at(@duties[clash.first], @duties[clash.second], span.start)
+
   judge(@duties[clash.first], @duties[clash.second], span.start)
 }
 
 pub fn Review.is_all_clear(self) -> Bool {
-  @are_clashes_settled
+  @are_clashes_agreed
     and @on_leave.all(of_duty => of_duty.is_empty())
     and @flags.all(of_duty => of_duty.all(flag => flag.decision is not none))
 }
