@@ -33,5 +33,18 @@ fi
 expect_exit 2 "$PROGRAM" missing "$example/clocks.json" rosters
 expect_text err 'no such file or folder'
 
+# Only the built program is held to its limits, which don't let a link lead out of the output folder.
+cp -R "$example" example
+mkdir march
+ln -s ../example/clocks.json march/clocks.json
+expect_exit 2 "$PROGRAM" example/plan.json march/clocks.json march
+advice='so name the real file or choose another output folder'
+echo "coverage: march/clocks.json: a link in the output folder leads out of it, $advice" | diff - err
+[ "$(ls march)" = clocks.json ]
+
+ln -s ../rosters/roster.txt march/roster.txt
+expect_exit 3 "$PROGRAM" example/plan.json example/clocks.json march
+echo 'coverage: march/roster.txt is a symbolic link, so nothing was saved' | diff - err
+
 expect_exit 0 "$PROGRAM" --help
 expect_text out usage
