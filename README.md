@@ -153,6 +153,11 @@ beside it, and both run in a sandbox with no access to your files or the network
 - **A clash at the roster's edge is never agreed.** One that includes the first Monday's first quarter
   hour or the last Sunday's last may go on in the roster before or after. So it exits with 1, even if
   it really stops there.
+- **An input can't be read through a link that's in the output folder and leads out of it.** The
+  command exits with 2, so name the real file or choose another output folder. Other links work. A
+  line that begins `Limits:` may come before that message, and can be ignored. It appears if the
+  input's path doesn't begin with the folder's, or if the folder holds another such input or something
+  that can't be read.
 - **Look-alike letters can hide a clash.** Maria with a Cyrillic a is another assistant, so if both
   are listed, no clash between them is found.
 
@@ -213,7 +218,8 @@ Python. The tests include these:
   So do those of agencies whose tables start or end on either side of the roster's edges, or have
   unconfirmed changes, and of agencies with handovers, swaps, leave and agreed clashes.
 - A year in 16 real zones, with every kind of decision, is compared with Python's zoneinfo.
-- Saving is tried with kills, power cuts, a failing disk, links and two runs at once.
+- Saving is tried with kills, power cuts, a failing disk, links and two runs at once. Each input is
+  named through many kinds of link.
 - A year for 500 assistants with three clients each is run, which takes 5 to 10 seconds. With
   `weeks` mistyped as 52000, it has to be refused within 10. It's also run with about 26,000 entries
   each of handovers and leave, and with 7,500 agreed clashes.

@@ -6,8 +6,10 @@ import cli
 import file_details
 import io
 import system
+import unix { FileInfo }
 import ./clock_file { BadInput, read_clocks }
 import ./flags { find_flags }
+import ./links { leads_out, may_hold_input }
 import ./plan { Plan, read_plan }
 import ./report { report }
 import ./review { Review, has_edge_clash, has_long_clash, has_stand_in_clash, has_work_on_leave }
@@ -27,17 +29,37 @@ fn Options.new_path(self) -> Path { "{@out.path()}/roster.txt" }
 
 type Failure = bad_input(Text) | no_output(Text)
 
-fn load_plan(options: Options) -> Plan {
-  clocks = read_clocks(io.read(options.clocks.path())) catch BadInput { message } {
-    fail Failure.bad_input("{options.clocks}: {message}")
+fn refuse_linked_input(input: Path) -> never {
+  fail Failure.bad_input(
+    "{input.display()}: a link in the output folder leads out of it, "
+      + "so name the real file or choose another output folder"
+  )
+}
+
+fn load<T: Owned>(input: Path, out: Path, parse: fn([u8]) -> T fails BadInput) -> T {
+  if leads_out(input, out) and not may_hold_input(out, parse) { refuse_linked_input(input) }
+
+  // The limits list each input, so if they deny one and the system didn't, it's for such a link.
+  FileInfo.forget_causes()
+  source = io.read(input) catch e {
+    if e.reason is :denied and FileInfo.take_cause(:denied) is none { refuse_linked_input(input) }
+    fail e
   }
 
-  read_plan(io.read(options.plan.path()), clocks) catch BadInput { message } {
-    fail Failure.bad_input("{options.plan}: {message}")
+  parse(source) catch BadInput { message } {
+    fail Failure.bad_input("{input.display()}: {message}")
   }
 }
 
+fn load_plan(options: Options) -> Plan {
+  clocks = load(options.clocks.path(), options.out.path(), source => read_clocks(source))
+  load(options.plan.path(), options.out.path(), source => read_plan(source, clocks))
+}
+
 fn refuse_to_overwrite_input(options: Options, output: Path) {
+  // Such a link can't be followed, and `refuse_link` reports it.
+  if leads_out(output, options.out.path()) { return }
+
   if io.is_same_file(options.plan.path(), output)
       or io.is_same_file(options.clocks.path(), output) {
     fail Failure.bad_input("a roster would overwrite an input, so choose another OUT")

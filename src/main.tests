@@ -1014,6 +1014,24 @@ test "a roster that links to the other isn't saved over it" with scenarios {
   })
 }
 
+test "an input that the system denies isn't blamed on a link" with scenarios {
+  with_example(() => {
+    scenarios.main_host().edit_disk((edit disk) => disk.denied = ["clocks"])
+    expect run_command("plan clocks out")
+      == CommandResult { exit_code: 2, stderr: "coverage: \"clocks\": access is denied\n" }
+  })
+}
+
+test "a link that loops or leads nowhere isn't said to lead out" with scenarios {
+  (target, reason): (Path, Str) =
+    each(("in", "the path or the operation is invalid"), ("gone", "no such file or folder"))
+  with_example(() => {
+    link("in", to: target)
+    expect run_command("plan in .")
+      == CommandResult { exit_code: 2, stderr: "coverage: \"in\": {reason}\n" }
+  })
+}
+
 type InFolder = nothing | file | link_to_other | link_to_spare
 
 fn put_in_folder(kind: InFolder, at: Path, other: Path) {
