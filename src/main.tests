@@ -1005,6 +1005,17 @@ test "a wrong max_overlap exits with 2, even for a client with no booking" with 
   })
 }
 
+test "a max_overlap that isn't a length is refused as one" with scenarios {
+  reason = "must be a length from 00:00 to 23:45, such as 01:00"
+  with_example(() => {
+    write_file("plan", with_max_overlaps(example_plan, each("24:00", "1:00"), "01:00"))
+    expect run_command("plan clocks out") == CommandResult {
+      exit_code: 2,
+      stderr: "coverage: plan: \"clients[0].max_overlap\": {reason}\n",
+    }
+  })
+}
+
 test "a roster that links to the other isn't saved over it" with scenarios {
   with_example(() => {
     write_file("old-roster.txt", "last week's")
