@@ -105,6 +105,20 @@ test "a wrong max_overlap is refused by name, even for a client with no booking"
   panic("{value} was accepted")
 }
 
+test "however a max_overlap is spelled, it's read as a length, or refused as one" {
+  hours = each("", "0", "1", "00", "01", "23", "24", "99", "100", "-01", "+01", " 01")
+  rest = each("", ":", ":0", ":00", ":45", ":60", ".30", "h", ":00 ", ":45:00")
+  given = json.quote(hours + rest)
+  if hours is "00" | "01" | "23" and rest is ":00" | ":45" | ":45:00" {
+    expect quarters.hours_text(read(with_max_overlap(given)).max_overlap("Coral"))
+      == hours + rest[..3]
+  } else {
+    expect read(with_max_overlap(given)) fails BadInput {
+      message: `"clients[0].max_overlap": must be a length from 00:00 to 23:45, such as 01:00`,
+    }
+  }
+}
+
 fn with_list(name: Str, entries: [Str]) -> Text {
   sample.replace(`"decisions"`, "\"{name}\": [{entries.join(", ")}], \"decisions\"")
 }
