@@ -59,6 +59,21 @@ type ClockTime = time.TimeOfDay where quarters.of_day(it) is not none, "must be 
 type DayName = mon | tue | wed | thu | fri | sat | sun
 type Days = List<DayName> where it.size > 0, "must name at least one day"
 
+// A length of time, which has the form and the range of a time of day.
+data Length { reading: time.TimeOfDay }
+
+Length is Shown {
+  fn text(self) -> Text { "{@reading}" }
+}
+
+Length is FromText {
+  misfit = "must be a length from 00:00 to 23:45, such as 01:00"
+
+  fn read(text: Str) -> Length? { Length { reading: try time.TimeOfDay.parse(text) } }
+}
+
+type MaxOverlap = Length where quarters.of_day(it.reading) is not none, "must be on a quarter hour"
+
 data PlanInput is Json {
   first_week: time.Date,
   weeks: Int,
@@ -75,7 +90,7 @@ data Client {
   zone: Text,
   holidays: List<time.Date> = [],
   old_offset: UtcOffset?,
-  max_overlap: ClockTime?,  // It's a length, but has the form and the range of a time of day.
+  max_overlap: MaxOverlap?,
 }
 
 data Booking { assistant: Name, client: Name, days: Days, from: ClockTime, to: ClockTime }
@@ -145,7 +160,8 @@ fn plan_of(input: PlanInput, clocks: Map<Text, ClockTable>) -> Plan {
   // Each client allows just the overlap that's written, or none.
   claim if succeeds {
     every client in input.clients {
-      result.max_overlap(client.name) * 900_000 == (client.max_overlap?.ms_since_midnight() else 0)
+      result.max_overlap(client.name) * 900_000
+        == (client.max_overlap?.reading.ms_since_midnight() else 0)
     }
   }
 
@@ -188,13 +204,13 @@ fn read_max_overlaps(clients: [Client]) -> Map<Text, Size> {
   claim every client in clients { client.max_overlap is none or result.has(client.name) }
   claim every name, length in result {
     any client in clients {
-      client.name == name and client.max_overlap?.ms_since_midnight() == length * 900_000
+      client.name == name and client.max_overlap?.reading.ms_since_midnight() == length * 900_000
     }
   }
 
   var lengths = Map<Text, Size>()
   for client in clients {
-    if client.max_overlap is some(given) { lengths[client.name] = quarter_of(given) }
+    if client.max_overlap is some(given) { lengths[client.name] = quarter_of(given.reading) }
   }
 
   lengths
