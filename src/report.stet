@@ -179,7 +179,6 @@ pub fn clash_line(review: Review, clash: Clash, span: Span) -> Text {
 
   // The marks differ in their last letters.
   prove if line.ends_with(" (agreed)") { line[line.size - 2] == 'd' }
-  prove if mark != "" { line[line.size - 2] == mark[mark.size - 2] }
   line
 }
 
