@@ -41,6 +41,7 @@ None.
 - A clash is a stand-in's if, in any of its quarter hours, the assistant works for either client
   through a handover, even a swap. A clash of just their own hours isn't, whatever else they receive.
 - A `max_overlap` of `null` counts as left out. Like a booking's times, it may end in `:00` seconds.
+  One that's in range but off the quarter hour is refused as that, and not as a wrong length.
 - A decision is refused if it moves a skipped time onto hours that the assistant already works for
   that client, since one of the two would be lost. Only the roster that has those hours refuses it,
   so after changing a decision at the border of two rosters, write both again.
@@ -74,4 +75,5 @@ None.
 - Each roster file is replaced whole, and roster.txt last. Neither may overwrite an input.
 - If either roster's name is a symbolic link, nothing is saved, and the command exits with 3. The
   folder may be a link, and a link elsewhere may lead to a roster.
+- An input's link may leave the output folder on its way, so long as it ends inside it.
 - Runs into one folder take turns to save, so one may wait for another.

@@ -156,8 +156,8 @@ beside it, and both run in a sandbox with no access to your files or the network
 - **An input can't be read through a link that's in the output folder and leads out of it.** The
   command exits with 2, so name the real file or choose another output folder. Other links work. A
   line that begins `Limits:` may come before that message, and can be ignored. It appears if the
-  input's path doesn't begin with the folder's, or if the folder holds another such input or something
-  that can't be read.
+  input's path doesn't begin with the folder's, or if a link could be leading back in, because the
+  folder holds a file that would do as that input, or one that can't be read.
 - **Look-alike letters can hide a clash.** Maria with a Cyrillic a is another assistant, so if both
   are listed, no clash between them is found.
 
