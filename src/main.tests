@@ -4,6 +4,7 @@ import json
 import server/scenarios {
   CommandResult, check_concurrent, power_loss, read_file, run_command, set_disk_fault, write_file,
 }
+import ./command_tests/inputs { Clocks, example_clocks, example_clocks_json, example_plan_json }
 import ./model { Outcome, predict }
 import ./odd_agencies {
   client_names, clients_of, clocks_file, draw_agency, draw_agency_with_any_covers,
@@ -12,12 +13,30 @@ import ./odd_agencies {
 }
 import ./old_system { OldSystem }
 
-const example_plan: Str = embed "../example/plan.json"
-const example_clocks: Str = embed "../example/clocks.json"
-
-fn with_example(scene: fn()) {
-  files = [("plan", example_plan.bytes), ("clocks", example_clocks.bytes)]
+// Runs the scene on a machine that has the example's two files, as "plan" and "clocks".
+pub fn with_example(scene: fn()) {
+  files = [("plan", example_plan_json.bytes), ("clocks", example_clocks_json.bytes)]
   scenarios.run(main, autostart: false, files: files, scene)
+}
+
+// Replaces both of those files, and runs the command with "out" as its folder.
+pub fn run_plan(given: inputs.Plan, clocks: Clocks = example_clocks) -> CommandResult {
+  write_file("plan", json.encode(given))
+  write_file("clocks", json.encode(clocks))
+  run_command("plan clocks out")
+}
+
+// Expects a run to exit with 2, print no report and change neither roster. Returns its message.
+pub fn refusal_of(given: inputs.Plan, clocks: Clocks = example_clocks) -> Text {
+  before = rosters_in("out")
+  CommandResult { exit_code, stdout, stderr } = run_plan(given, clocks)
+  expect (exit_code, stdout) == (2, "")
+  expect rosters_in("out") == before
+  stderr
+}
+
+pub fn rosters_in(folder: Str) -> (Text?, Text?) {
+  (read_file("{folder}/old-roster.txt"), read_file("{folder}/roster.txt"))
 }
 
 // Returns a roster's lines for Maria and Acme, with only the hours of the week that each has.
@@ -48,7 +67,7 @@ test "the example has new clashes and a time to decide, so it exits with 1" with
 
 test "the example exits with 0 once its clash is mended and its time is decided" with scenarios {
   decision = `{"assistant": "Paolo", "client": "Coral", "date": "2027-04-04", "choice": "both"}`
-  mended = example_plan
+  mended = example_plan_json
     .replace("14:00", "13:00")
     .replace(`"bookings"`, `"decisions": [` + decision + `], "bookings"`)
   with_example(() => {
@@ -59,7 +78,7 @@ test "the example exits with 0 once its clash is mended and its time is decided"
 
 test "bad input exits with 2, and writes nothing" with scenarios {
   with_example(() => {
-    write_file("typo", example_plan.replace(`"London"`, `"Londn"`))
+    write_file("typo", example_plan_json.replace(`"London"`, `"Londn"`))
     write_file("list", "[]")
     for (arguments, message) in [
       ("missing clocks out", `"missing": no such file or folder`),
@@ -75,24 +94,10 @@ test "bad input exits with 2, and writes nothing" with scenarios {
   })
 }
 
-test "a clash can't hide behind a name that only looks the same" with scenarios {
-  twin = each("Maria Cruz\u{200b}", "Maria\u{a0}Cruz", "Maria  Cruz")
-  disguised = example_plan
-    .replace(`["Maria"`, "[\"Maria\", \"{twin}\"")
-    .replace(`"Maria", "client": "Acme"`, "\"{twin}\", \"client\": \"Acme\"")
-    .replace(`"Maria"`, `"Maria Cruz"`)
-  with_example(() => {
-    write_file("plan", disguised)
-    expect run_command("plan clocks out") == CommandResult {
-      exit_code: 2,
-      stderr: "coverage: plan: assistants[1]: {twin} is already listed\n",
-    }
-  })
-}
-
 test "a roster never overwrites an input" with scenarios {
   name = each("roster.txt", "old-roster.txt")
-  (input, arguments) = each((example_plan, "{name} clocks ."), (example_clocks, "plan {name} ."))
+  (input, arguments) =
+    each((example_plan_json, "{name} clocks ."), (example_clocks_json, "plan {name} ."))
   with_example(() => {
     write_file(name, input)
     expect run_command(arguments).exit_code == 2
@@ -108,16 +113,12 @@ fn link(at: Path, to: Path) {
   })
 }
 
-fn rosters_in(folder: Str) -> (Text?, Text?) {
-  (read_file("{folder}/old-roster.txt"), read_file("{folder}/roster.txt"))
-}
-
 test "2028 isn't written from 2027's tables, and the saved rosters are kept" with scenarios {
   with_example(() => {
     expect run_command("plan clocks out").exit_code == 1
     saved = rosters_in("out")
 
-    write_file("plan", example_plan.replace("2027-03-08", "2028-03-06"))
+    write_file("plan", example_plan_json.replace("2027-03-08", "2028-03-06"))
     refused = run_command("plan clocks out")
     expect (refused.exit_code, refused.stdout) == (2, "")
     expect rosters_in("out") == saved
@@ -126,7 +127,7 @@ test "2028 isn't written from 2027's tables, and the saved rosters are kept" wit
 }
 
 test "once the tables are renewed, 2028's clashes are reported" with scenarios {
-  renewed = example_clocks
+  renewed = example_clocks_json
     .replace("2028-01-01", "2029-01-01")
     .replace("2027-01-01", "2028-01-01")
     .replace("2027-03-14", "2028-03-12")
@@ -170,7 +171,7 @@ test "once the tables are renewed, 2028's clashes are reported" with scenarios {
 
     """
   with_example(() => {
-    write_file("plan", example_plan.replace("2027-03-08", "2028-03-06"))
+    write_file("plan", example_plan_json.replace("2027-03-08", "2028-03-06"))
     write_file("clocks", renewed)
     expect run_command("plan clocks out") == CommandResult { exit_code: 1, stdout: expected }
   })
@@ -225,10 +226,10 @@ test "a change from before what a table covers still sets its clock" with scenar
 test "a zone with no booking may fall short, but still needs a valid covers" with scenarios {
   tokyo = `"Tokyo": {"offset": "+09:00", `
     + `"covers": {"from": "2026-11-01T00:00:00Z", "until": "2026-12-01T00:00:00Z"}}, `
-  clocks = example_clocks.replace(`"London"`, tokyo + `"London"`)
+  clocks = example_clocks_json.replace(`"London"`, tokyo + `"London"`)
   idle_client = each("", `{"name": "Dune", "zone": "Tokyo"}, `)
   with_example(() => {
-    write_file("plan", example_plan.replace(`"clients": [`, `"clients": [` + idle_client))
+    write_file("plan", example_plan_json.replace(`"clients": [`, `"clients": [` + idle_client))
     write_file("clocks", clocks)
     expect run_command("plan clocks out") == CommandResult { exit_code: 1, stdout: example_report }
 
@@ -248,7 +249,7 @@ test "a mistyped clock change exits with 2, and saves nothing" with scenarios {
     """
   with_example(() => {
     write_file("plan", example_with_bookings(bookings).replace(`"weeks": 4`, "\"weeks\": {weeks}"))
-    write_file("clocks", example_clocks.replace(`"-04:00"`, json.quote(offset)))
+    write_file("clocks", example_clocks_json.replace(`"-04:00"`, json.quote(offset)))
     refused = run_command("plan clocks out")
     expect (refused.exit_code, refused.stdout) == (2, "")
     expect rosters_in("out") is (none, none)
@@ -265,7 +266,7 @@ test "an unlikely change is refused even in an unused table, and outside covers"
     + confirmed
     + "}]}, "
   with_example(() => {
-    write_file("clocks", example_clocks.replace(`"London"`, casey + `"London"`))
+    write_file("clocks", example_clocks_json.replace(`"London"`, casey + `"London"`))
     refused = run_command("plan clocks out")
     expect (refused.exit_code, refused.stdout) == (2, "")
     expect refused.stderr.contains("Casey.changes[0]: the offset goes from +11:00 to +07:45")
@@ -381,7 +382,7 @@ test "a handover mends the example's clashes, but work on leave still exits with
         + Tue 2027-03-23 21:00 to 22:00
 
     """
-  plan = example_plan.replace(`"bookings"`, lists + `, "bookings"`)
+  plan = example_plan_json.replace(`"bookings"`, lists + `, "bookings"`)
   with_example(() => {
     _ = run_command("plan clocks before")
     write_file("plan", plan)
@@ -390,7 +391,7 @@ test "a handover mends the example's clashes, but work on leave still exits with
 
     // Without the leave, this is the mend that README.md shows.
     mend = lists.cut_text(`"leave"`).0
-    write_file("plan", example_plan.replace(`"bookings"`, mend + `"bookings"`))
+    write_file("plan", example_plan_json.replace(`"bookings"`, mend + `"bookings"`))
     expect run_command("plan clocks out").exit_code == 0
   })
 }
@@ -683,7 +684,7 @@ fn with_max_overlaps(plan: Str, of_acme: Str, of_brill: Str) -> Text {
 }
 
 fn example_with_bookings(bookings: Str) -> Text {
-  example_plan.cut_text(`"bookings"`).0 + "\"bookings\": [{bookings}]}"
+  example_plan_json.cut_text(`"bookings"`).0 + "\"bookings\": [{bookings}]}"
 }
 
 test "an hour's clash is agreed, and exits with 0, only if both clients allow it" with scenarios {
@@ -787,7 +788,7 @@ test "agreeing to the example's clashes changes only their lines, since a time i
 
   with_example(() => {
     _ = run_command("plan clocks before")
-    write_file("plan", with_max_overlaps(example_plan, "01:00", "01:00"))
+    write_file("plan", with_max_overlaps(example_plan_json, "01:00", "01:00"))
     expect run_command("plan clocks out") == CommandResult { exit_code: 1, stdout: expected }
     expect rosters_in("out") == rosters_in("before")
   })
@@ -1008,7 +1009,7 @@ test "a wrong max_overlap exits with 2, even for a client with no booking" with 
 test "a max_overlap that isn't a length is refused as one" with scenarios {
   reason = "must be a length from 00:00 to 23:45, such as 01:00"
   with_example(() => {
-    write_file("plan", with_max_overlaps(example_plan, each("24:00", "1:00"), "01:00"))
+    write_file("plan", with_max_overlaps(example_plan_json, each("24:00", "1:00"), "01:00"))
     expect run_command("plan clocks out") == CommandResult {
       exit_code: 2,
       stderr: "coverage: plan: \"clients[0].max_overlap\": {reason}\n",
@@ -1070,14 +1071,14 @@ test "whatever is in the folder, each name gets its own roster, or neither chang
 
 test "two runs into one folder leave both rosters from the same run" with scenarios {
   with_example(() => {
-    write_file("other", example_plan.replace("14:00", "13:00"))
+    write_file("other", example_plan_json.replace("14:00", "13:00"))
     check_concurrent("plan clocks out", "other clocks out")
   })
 }
 
 test "whatever fails, each roster is whole, and roster.txt is replaced last" with scenarios {
   with_example(() => {
-    write_file("other", example_plan.replace("14:00", "13:00"))
+    write_file("other", example_plan_json.replace("14:00", "13:00"))
     _ = run_command("plan clocks ahead")
     _ = run_command("other clocks out")
     (before, after) = (rosters_in("out"), rosters_in("ahead"))
@@ -1121,9 +1122,12 @@ test "a date at either end of the calendar does nothing to this year's rosters" 
     + `T00:00:00Z"}]}`
   with_example(() => {
     (path, text) = each(
-      ("plan", example_plan.replace(`"holidays": [`, `"holidays": ["` + day + `", `)),
-      ("plan", example_plan.replace(`"bookings"`, `"decisions": [` + decision + `], "bookings"`)),
-      ("clocks", example_clocks.replace(`"London"`, `"Paris": ` + zone + `, "London"`)),
+      ("plan", example_plan_json.replace(`"holidays": [`, `"holidays": ["` + day + `", `)),
+      (
+        "plan",
+        example_plan_json.replace(`"bookings"`, `"decisions": [` + decision + `], "bookings"`),
+      ),
+      ("clocks", example_clocks_json.replace(`"London"`, `"Paris": ` + zone + `, "London"`)),
     )
 
     write_file(path, text)
