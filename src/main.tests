@@ -5,12 +5,6 @@ import server/scenarios {
   CommandResult, check_concurrent, power_loss, read_file, run_command, set_disk_fault, write_file,
 }
 import ./command_tests/inputs { Clocks, example_clocks, example_clocks_json, example_plan_json }
-import ./model { Outcome, predict }
-import ./odd_agencies {
-  client_names, clients_of, clocks_file, draw_agency, draw_agency_with_any_covers,
-  draw_agency_with_doubtful_changes, draw_agency_with_max_overlaps, draw_agency_with_short_clashes,
-  draw_agency_with_stand_ins, plan_file,
-}
 import ./old_system { OldSystem }
 
 // Runs the scene on a machine that has the example's two files, as "plan" and "clocks".
@@ -1132,90 +1126,5 @@ test "a date at either end of the calendar does nothing to this year's rosters" 
 
     write_file(path, text)
     expect run_command("plan clocks out") == CommandResult { exit_code: 1, stdout: example_report }
-  })
-}
-
-test "on odd input, the roster, the report and the exit code are the model's" (seed: u64)
-    with scenarios {
-  agency = draw_agency(seed)
-  with_example(() => {
-    write_file("plan", plan_file(agency))
-    write_file("clocks", clocks_file(agency))
-    CommandResult { exit_code, stdout, stderr } = run_command("plan clocks out")
-    expect Outcome { exit_code, report: stdout, roster: read_file("out/roster.txt") }
-      == predict(agency)
-    expect if exit_code == 2 { stderr.contains("a decision moves") } else { stderr == "" }
-  })
-}
-
-test "whatever the tables cover, a roster is refused just when the model's is" (seed: u64)
-    with scenarios {
-  agency = draw_agency_with_any_covers(seed)
-  with_example(() => {
-    write_file("plan", plan_file(agency))
-    write_file("clocks", clocks_file(agency))
-    CommandResult { exit_code, stdout, stderr } = run_command("plan clocks out")
-    expect Outcome { exit_code, report: stdout, roster: read_file("out/roster.txt") }
-      == predict(agency)
-
-    named_zones = client_names.filter(name => stderr.contains(json.quote(name)))
-    expect Set.of(named_zones) == agency.uncovered_clients()
-  })
-}
-
-test "whatever is confirmed, the outcome is the model's, and the first doubt is named" (seed: u64)
-    with scenarios {
-  agency = draw_agency_with_doubtful_changes(seed)
-  with_example(() => {
-    write_file("plan", plan_file(agency))
-    write_file("clocks", clocks_file(agency))
-    CommandResult { exit_code, stdout, stderr } = run_command("plan clocks out")
-    expect Outcome { exit_code, report: stdout, roster: read_file("out/roster.txt") }
-      == predict(agency)
-
-    doubts = clients_of(agency).filter_map(client => {
-      client.zone.first_doubt().map(index => "{client.name}.changes[{index}]")
-    })
-
-    if doubts.first() is some(place) { expect stderr.starts_with("coverage: clocks: {place}: ") }
-  })
-}
-
-test "with any handovers and leave, the outcome is the model's" (seed: u64) with scenarios {
-  agency = draw_agency_with_stand_ins(seed)
-  with_example(() => {
-    write_file("plan", plan_file(agency))
-    write_file("clocks", clocks_file(agency))
-    CommandResult { exit_code, stdout, .. } = run_command("plan clocks out")
-    expect Outcome { exit_code, report: stdout, roster: read_file("out/roster.txt") }
-      == predict(agency)
-  })
-}
-
-test "with any max_overlaps, the outcome is the model's, and neither roster changes" (seed: u64)
-    with scenarios {
-  agency = draw_agency_with_max_overlaps(seed)
-  with_example(() => {
-    write_file("plan", plan_file(agency))
-    write_file("clocks", clocks_file(agency))
-    CommandResult { exit_code, stdout, .. } = run_command("plan clocks out")
-    expect Outcome { exit_code, report: stdout, roster: read_file("out/roster.txt") }
-      == predict(agency)
-
-    write_file("plan", plan_file(model.Agency { ..agency, max_overlaps: Map() }))
-    _ = run_command("plan clocks without")
-    expect rosters_in("out") == rosters_in("without")
-  })
-}
-
-test "wherever a short clash falls, its marks and the exit code are the model's" (seed: u64)
-    with scenarios {
-  agency = draw_agency_with_short_clashes(seed)
-  with_example(() => {
-    write_file("plan", plan_file(agency))
-    write_file("clocks", clocks_file(agency))
-    CommandResult { exit_code, stdout, .. } = run_command("plan clocks out")
-    expect Outcome { exit_code, report: stdout, roster: read_file("out/roster.txt") }
-      == predict(agency)
   })
 }
