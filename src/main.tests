@@ -7,6 +7,8 @@ import server/scenarios {
 import ./command_tests/inputs { Clocks, example_clocks, example_clocks_json, example_plan_json }
 import ./old_system { OldSystem }
 
+pub const example_report: Str = embed "../example/report.txt"
+
 // Runs the scene on a machine that has the example's two files, as "plan" and "clocks".
 pub fn with_example(scene: fn()) {
   files = [("plan", example_plan_json.bytes), ("clocks", example_clocks_json.bytes)]
@@ -50,8 +52,6 @@ test "the new roster follows New York's change, and the old one doesn't" with sc
     expect acme_weeks("out/old-roster.txt") == ["BASE [46, 47, 48, 49]"]
   })
 }
-
-const example_report: Str = embed "../example/report.txt"
 
 test "the example has new clashes and a time to decide, so it exits with 1" with scenarios {
   with_example(() => {
@@ -104,224 +104,6 @@ fn link(at: Path, to: Path) {
     with Fs, Disk, FileInfo, FileControl = edit disk {
       file_details.make_symlink(to, at) catch e { panic("{e}") }
     }
-  })
-}
-
-test "2028 isn't written from 2027's tables, and the saved rosters are kept" with scenarios {
-  with_example(() => {
-    expect run_command("plan clocks out").exit_code == 1
-    saved = rosters_in("out")
-
-    write_file("plan", example_plan_json.replace("2027-03-08", "2028-03-06"))
-    refused = run_command("plan clocks out")
-    expect (refused.exit_code, refused.stdout) == (2, "")
-    expect rosters_in("out") == saved
-    for zone in ["New York", "London", "Sydney"] { expect refused.stderr.contains(zone) }
-  })
-}
-
-test "once the tables are renewed, 2028's clashes are reported" with scenarios {
-  renewed = example_clocks_json
-    .replace("2028-01-01", "2029-01-01")
-    .replace("2027-01-01", "2028-01-01")
-    .replace("2027-03-14", "2028-03-12")
-    .replace("2027-11-07", "2028-11-05")
-    .replace("2027-03-28", "2028-03-26")
-    .replace("2027-10-31", "2028-10-29")
-    .replace("2027-04-04", "2028-04-02")
-    .replace("2027-10-03", "2028-10-01")
-  expected = """
-    Roster of 4 weeks from 2028-03-06, in Manila time
-
-    To decide:
-      Paolo for Coral: the client's Sun 2028-04-02 02:00 to 03:00 is repeated. Choose first, second or both.
-
-    Decided: none
-
-    New clashes:
-      Maria for Brill and Acme: Tue 2028-03-14 21:00 to 22:00
-      Maria for Brill and Acme: Tue 2028-03-21 21:00 to 22:00
-
-    Clashes in both rosters: none
-
-    Clashes only in the old roster: none
-
-    Hours that differ from the old roster:
-      Maria for Brill: 40:00 hours, and 40:00 in the old roster
-        + Tue 2028-03-28 16:00 to 17:00
-        - Tue 2028-03-28 21:00 to 22:00
-        + Fri 2028-03-31 16:00 to 17:00
-        - Fri 2028-03-31 21:00 to 22:00
-      Maria for Acme: 16:00 hours, and 16:00 in the old roster
-        + Tue 2028-03-14 21:00 to 22:00
-        - Wed 2028-03-15 01:00 to 02:00
-        + Tue 2028-03-21 21:00 to 22:00
-        - Wed 2028-03-22 01:00 to 02:00
-        + Tue 2028-03-28 21:00 to 22:00
-        - Wed 2028-03-29 01:00 to 02:00
-      Paolo for Coral: 32:00 hours, and 32:00 in the old roster
-        - Sun 2028-04-02 00:00 to 01:00
-        + Sun 2028-04-02 03:00 to 04:00
-
-    """
-  with_example(() => {
-    write_file("plan", example_plan_json.replace("2027-03-08", "2028-03-06"))
-    write_file("clocks", renewed)
-    expect run_command("plan clocks out") == CommandResult { exit_code: 1, stdout: expected }
-  })
-}
-
-// Books a Wednesday in the week from 2027-03-22, by the table with these fields.
-fn run_one_week(zone: Str, fields: Str) -> CommandResult {
-  plan = """
-    \{
-      "first_week": "2027-03-22",
-      "weeks": 1,
-      "assistants": ["Maria"],
-      "clients": [\{"name": "Dune", "zone": "{zone}"}],
-      "bookings": [
-        \{"assistant": "Maria", "client": "Dune", "days": ["wed"], "from": "09:00", "to": "13:00"}
-      ]
-    }
-    """
-  write_file("plan", plan)
-  write_file("clocks", "\{\"{zone}\": \{{fields}}}")
-  run_command("plan clocks out")
-}
-
-test "a roster may fill what a table covers, but not pass it by a quarter hour" with scenarios {
-  (covers, exit_code) = each(
-    (`{"from": "2027-03-21T09:00:00-07:00", "until": "2027-03-28T16:00:00Z"}`, 0),
-    (`{"from": "2027-03-21T09:00:00-07:00", "until": "2027-03-28T15:45:00Z"}`, 2),
-    (`{"from": "2027-03-22T00:15:00+08:00", "until": "2027-03-28T16:00:00Z"}`, 2),
-  )
-
-  with_example(() => {
-    ran = run_one_week("Phoenix", `"offset": "-07:00", "covers": ` + covers)
-    expect ran.exit_code == exit_code
-    expect (ran.stdout == "") == (exit_code == 2)
-    expect ran.stderr.contains("Phoenix") == (exit_code == 2)
-  })
-}
-
-test "a change from before what a table covers still sets its clock" with scenarios {
-  fields = `"offset": "-05:00", `
-    + `"changes": [{"at": "2027-03-14T02:00:00-05:00", "offset": "-04:00"}], `
-    + `"covers": {"from": "2027-03-20T00:00:00Z", "until": "2027-04-01T00:00:00Z"}`
-  with_example(() => {
-    ran = run_one_week("New York", fields)
-    expect ran.exit_code == 0
-    expect ran.stdout.ends_with(
-      "+ Wed 2027-03-24 21:00 to 22:00\n    - Thu 2027-03-25 01:00 to 02:00\n"
-    )
-  })
-}
-
-test "a zone with no booking may fall short, but still needs a valid covers" with scenarios {
-  tokyo = `"Tokyo": {"offset": "+09:00", `
-    + `"covers": {"from": "2026-11-01T00:00:00Z", "until": "2026-12-01T00:00:00Z"}}, `
-  clocks = example_clocks_json.replace(`"London"`, tokyo + `"London"`)
-  idle_client = each("", `{"name": "Dune", "zone": "Tokyo"}, `)
-  with_example(() => {
-    write_file("plan", example_plan_json.replace(`"clients": [`, `"clients": [` + idle_client))
-    write_file("clocks", clocks)
-    expect run_command("plan clocks out") == CommandResult { exit_code: 1, stdout: example_report }
-
-    write_file("clocks", clocks.replace("2026-12-01T00:00:00Z", "2026-11-01T09:00:00+09:00"))
-    expect run_command("plan clocks out") == CommandResult {
-      exit_code: 2,
-      stderr: "coverage: clocks: Tokyo.covers: until must be later than from\n",
-    }
-  })
-}
-
-test "a mistyped clock change exits with 2, and saves nothing" with scenarios {
-  (weeks, offset) = each((4, "-05:00"), (3, "+04:00"))
-  bookings = """
-    \{"assistant": "Maria", "client": "Brill", "days": ["tue", "fri"], "from": "09:00", "to": "14:00"},
-    \{"assistant": "Maria", "client": "Acme", "days": ["tue"], "from": "09:00", "to": "13:00"}
-    """
-  with_example(() => {
-    write_file("plan", example_with_bookings(bookings).replace(`"weeks": 4`, "\"weeks\": {weeks}"))
-    write_file("clocks", example_clocks_json.replace(`"-04:00"`, json.quote(offset)))
-    refused = run_command("plan clocks out")
-    expect (refused.exit_code, refused.stdout) == (2, "")
-    expect rosters_in("out") is (none, none)
-    expect refused.stderr.contains("New York.changes[0]: the offset goes from -05:00 to {offset}")
-    expect refused.stderr.contains(`"confirmed": true`)
-  })
-}
-
-test "an unlikely change is refused even in an unused table, and outside covers" with scenarios {
-  confirmed = each("", `, "confirmed": false`, `, "confirmed": null`)
-  casey = `"Casey": {"offset": "+11:00", `
-    + `"covers": {"from": "2027-01-01T00:00:00+00:00", "until": "2028-01-01T00:00:00+00:00"}, `
-    + `"changes": [{"at": "2026-03-08T16:00:00Z", "offset": "+07:45"`
-    + confirmed
-    + "}]}, "
-  with_example(() => {
-    write_file("clocks", example_clocks_json.replace(`"London"`, casey + `"London"`))
-    refused = run_command("plan clocks out")
-    expect (refused.exit_code, refused.stdout) == (2, "")
-    expect refused.stderr.contains("Casey.changes[0]: the offset goes from +11:00 to +07:45")
-  })
-}
-
-test "a confirmed change works whatever its size, and one of three hours needn't be confirmed"
-    with scenarios {
-  plan = """
-    \{
-      "first_week": "2011-12-26",
-      "weeks": 2,
-      "assistants": ["Maria", "Paolo"],
-      "clients": [\{"name": "Acme", "zone": "Apia"}, \{"name": "Brill", "zone": "Casey"}],
-      "bookings": [
-        \{"assistant": "Maria", "client": "Acme", "days": ["tue"], "from": "09:00", "to": "11:00"},
-        \{"assistant": "Paolo", "client": "Brill", "days": ["wed"], "from": "09:00", "to": "10:00"}
-      ]
-    }
-    """
-  covers = `"covers": {"from": "2011-10-01T00:00:00Z", "until": "2012-03-01T00:00:00Z"}`
-  clocks = """
-    \{
-      "Apia": \{"offset": "-10:00", {covers}, "changes": [
-        \{"at": "2011-12-30T00:00:00-10:00", "offset": "+14:00", "confirmed": true},
-        \{"at": "2012-01-04T00:00:00Z", "offset": "+14:00", "confirmed": true}
-      ]},
-      "Casey": \{"offset": "+08:00", {covers}, "changes": [
-        \{"at": "2011-10-27T18:00:00Z", "offset": "+11:00"},
-        \{"at": "2012-02-21T17:00:00Z", "offset": "+08:00"}
-      ]}
-    }
-    """
-  expected = """
-    Roster of 2 weeks from 2011-12-26, in Manila time
-
-    To decide: none
-
-    Decided: none
-
-    New clashes: none
-
-    Clashes in both rosters: none
-
-    Clashes only in the old roster: none
-
-    Hours that differ from the old roster:
-      Maria for Acme: 04:00 hours, and 04:00 in the old roster
-        + Tue 2012-01-03 03:00 to 05:00
-        - Wed 2012-01-04 03:00 to 05:00
-      Paolo for Brill: 02:00 hours, and 02:00 in the old roster
-        + Wed 2011-12-28 06:00 to 07:00
-        - Wed 2011-12-28 09:00 to 10:00
-        + Wed 2012-01-04 06:00 to 07:00
-        - Wed 2012-01-04 09:00 to 10:00
-
-    """
-  with_example(() => {
-    write_file("plan", plan)
-    write_file("clocks", clocks)
-    expect run_command("plan clocks out") == CommandResult { exit_code: 0, stdout: expected }
   })
 }
 

@@ -55,13 +55,30 @@ pub data Covers { from: Text, until: Text }
 pub data Change { at: Text, offset: Text, confirmed: Bool?? = none }
 
 pub Zone is Json
+Change is Json
+
+expect json.encode(Change { at: "", offset: "", confirmed: some(none) }).ends_with(":null}")
 
 // The example's clients, but without Brill's holidays.
 pub const acme = Client { name: "Acme", zone: "New York" }
 pub const brill = Client { name: "Brill", zone: "London" }
 pub const coral = Client { name: "Coral", zone: "Sydney" }
 
+// Maria's bookings in the example. They clash for an hour on Tuesdays while New York is on summer
+// time and London isn't.
+pub const maria_for_brill = booking("Maria", "Brill", "tue fri", "09:00", "14:00")
+pub const maria_for_acme = booking("Maria", "Acme", "tue", "09:00", "13:00")
+
 pub const example_plan_json: Str = embed "../../example/plan.json"
 pub const example_clocks_json: Str = embed "../../example/clocks.json"
 pub const example_plan = json.decode_strict<Plan>(example_plan_json)
 pub const example_clocks = json.decode_strict<Clocks>(example_clocks_json)
+
+// The example without Paolo's booking, so that nothing is left to decide.
+pub const maria_alone = Plan { ..example_plan, bookings: [maria_for_brill, maria_for_acme] }
+
+pub fn example_clocks_and(name: Str, zone: Zone) -> Clocks {
+  var clocks = example_clocks
+  clocks[name] = zone
+  clocks
+}
