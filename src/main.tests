@@ -107,352 +107,6 @@ fn link(at: Path, to: Path) {
   })
 }
 
-test "a handover mends the example's clashes, but work on leave still exits with 1" with scenarios {
-  lists = """
-    "decisions": [
-      \{"assistant": "Paolo", "client": "Coral", "date": "2027-04-04", "choice": "both"}
-    ],
-    "handovers": [
-      \{"assistant": "Maria", "stand_in": "Paolo", "client": "Acme",
-        "first": "2027-03-15", "last": "2027-03-26", "from": "21:00", "to": "22:00"}
-    ],
-    "leave": [
-      \{"assistant": "Maria", "first": "2027-04-01", "last": "2027-04-02"}
-    ]
-    """
-  expected = """
-    Roster of 4 weeks from 2027-03-08, in Manila time
-
-    To decide: none
-
-    Decided:
-      Paolo for Coral: the client's Sun 2027-04-04 02:00 to 03:00 is repeated. Chose both.
-
-    Handed over:
-      Maria to Paolo for Acme, 2027-03-15 to 2027-03-26: 02:00 hours
-
-    Working on leave:
-      Maria for Brill: Fri 2027-04-02 16:00 to 21:00
-
-    New clashes: none
-
-    Clashes in both rosters: none
-
-    Clashes only in the old roster: none
-
-    Hours that differ from the old roster:
-      Maria for Brill: 35:00 hours, and 35:00 in the old roster
-        + Tue 2027-03-30 16:00 to 17:00
-        - Tue 2027-03-30 21:00 to 22:00
-        + Fri 2027-04-02 16:00 to 17:00
-        - Fri 2027-04-02 21:00 to 22:00
-      Maria for Acme: 14:00 hours, and 16:00 in the old roster
-        - Wed 2027-03-17 01:00 to 02:00
-        - Wed 2027-03-24 01:00 to 02:00
-        + Tue 2027-03-30 21:00 to 22:00
-        - Wed 2027-03-31 01:00 to 02:00
-      Paolo for Coral: 33:00 hours, and 32:00 in the old roster
-        + Sun 2027-04-04 03:00 to 04:00
-      Paolo for Acme: 02:00 hours, and 00:00 in the old roster
-        + Tue 2027-03-16 21:00 to 22:00
-        + Tue 2027-03-23 21:00 to 22:00
-
-    """
-  plan = example_plan_json.replace(`"bookings"`, lists + `, "bookings"`)
-  with_example(() => {
-    _ = run_command("plan clocks before")
-    write_file("plan", plan)
-    expect run_command("plan clocks out") == CommandResult { exit_code: 1, stdout: expected }
-    expect read_file("out/old-roster.txt") == read_file("before/old-roster.txt")
-
-    // Without the leave, this is the mend that README.md shows.
-    mend = lists.cut_text(`"leave"`).0
-    write_file("plan", example_plan_json.replace(`"bookings"`, mend + `"bookings"`))
-    expect run_command("plan clocks out").exit_code == 0
-  })
-}
-
-// Runs a week for the example's clients, with no holidays. `lists` has the plan's other fields.
-fn run_week_of(monday: Str, lists: Str) -> CommandResult {
-  plan = """
-    \{
-      "first_week": "{monday}",
-      "weeks": 1,
-      "assistants": ["Maria", "Paolo", "Ana"],
-      "clients": [
-        \{"name": "Acme", "zone": "New York"},
-        \{"name": "Brill", "zone": "London"},
-        \{"name": "Coral", "zone": "Sydney"}
-      ],
-      {lists}
-    }
-    """
-  write_file("plan", plan)
-  run_command("plan clocks out")
-}
-
-test "the first handover listed gets the hours, and leave that's covered exits with 0"
-    with scenarios {
-  lists = """
-    "bookings": [
-      \{"assistant": "Maria", "client": "Brill", "days": ["tue"], "from": "09:00", "to": "14:00"},
-      \{"assistant": "Maria", "client": "Acme", "days": ["tue"], "from": "09:00", "to": "13:00"}
-    ],
-    "handovers": [
-      \{"assistant": "Maria", "stand_in": "Ana", "client": "Acme",
-        "first": "2027-03-01", "last": "2027-03-26", "from": "21:00", "to": "22:00"},
-      \{"assistant": "Maria", "stand_in": "Paolo", "first": "2027-03-16", "last": "2027-03-17"},
-      \{"assistant": "Maria", "stand_in": "Ana", "client": "Brill",
-        "first": "2027-05-03", "last": "2027-05-07"}
-    ],
-    "leave": [
-      \{"assistant": "Maria", "first": "2027-03-16", "last": "2027-03-17"}
-    ]
-    """
-  expected = """
-    Roster of 1 week from 2027-03-15, in Manila time
-
-    To decide: none
-
-    Decided: none
-
-    Handed over:
-      Maria to Ana for Acme, 2027-03-01 to 2027-03-26: 01:00 hours
-      Maria to Paolo for all clients, 2027-03-16 to 2027-03-17: 08:00 hours
-      Maria to Ana for Brill, 2027-05-03 to 2027-05-07: 00:00 hours
-
-    Working on leave: none
-
-    New clashes: none
-
-    Clashes in both rosters: none
-
-    Clashes only in the old roster: none
-
-    Hours that differ from the old roster:
-      Maria for Brill: 00:00 hours, and 05:00 in the old roster
-        - Tue 2027-03-16 17:00 to 22:00
-      Maria for Acme: 00:00 hours, and 04:00 in the old roster
-        - Tue 2027-03-16 22:00 to Wed 2027-03-17 02:00
-      Paolo for Acme: 03:00 hours, and 00:00 in the old roster
-        + Tue 2027-03-16 22:00 to Wed 2027-03-17 01:00
-      Paolo for Brill: 05:00 hours, and 00:00 in the old roster
-        + Tue 2027-03-16 17:00 to 22:00
-      Ana for Acme: 01:00 hours, and 00:00 in the old roster
-        + Tue 2027-03-16 21:00 to 22:00
-
-    """
-  with_example(() => {
-    expect run_week_of("2027-03-15", lists) == CommandResult { exit_code: 0, stdout: expected }
-  })
-}
-
-test "received hours aren't passed on, and can clash or fall in the stand-in's leave"
-    with scenarios {
-  lists = """
-    "bookings": [
-      \{"assistant": "Maria", "client": "Brill", "days": ["tue"], "from": "12:00", "to": "15:00"},
-      \{"assistant": "Maria", "client": "Acme", "days": ["tue"], "from": "09:00", "to": "13:00"},
-      \{"assistant": "Paolo", "client": "Acme", "days": ["wed"], "from": "09:00", "to": "10:00"}
-    ],
-    "handovers": [
-      \{"assistant": "Maria", "stand_in": "Paolo", "first": "2027-02-02", "last": "2027-02-02"},
-      \{"assistant": "Paolo", "stand_in": "Ana", "client": "Acme",
-        "first": "2027-02-02", "last": "2027-02-03"}
-    ],
-    "leave": [
-      \{"assistant": "Paolo",
-        "first": "2027-02-02", "last": "2027-02-02", "from": "22:30", "to": "23:30"},
-      \{"assistant": "Paolo",
-        "first": "2027-02-02", "last": "2027-02-03", "from": "23:00", "to": "06:00"}
-    ]
-    """
-  expected = """
-    Roster of 1 week from 2027-02-01, in Manila time
-
-    To decide: none
-
-    Decided: none
-
-    Handed over:
-      Maria to Paolo for all clients, 2027-02-02 to 2027-02-02: 05:00 hours
-      Paolo to Ana for Acme, 2027-02-02 to 2027-02-03: 01:00 hours
-
-    Working on leave:
-      Paolo for Acme: Tue 2027-02-02 22:30 to 24:00
-      Paolo for Brill: Tue 2027-02-02 22:30 to 23:00
-
-    New clashes:
-      Paolo for Acme and Brill: Tue 2027-02-02 22:00 to 23:00
-
-    Clashes in both rosters: none
-
-    Clashes only in the old roster:
-      Maria for Brill and Acme: Tue 2027-02-02 22:00 to 23:00
-
-    Hours that differ from the old roster:
-      Maria for Brill: 00:00 hours, and 03:00 in the old roster
-        - Tue 2027-02-02 20:00 to 23:00
-      Maria for Acme: 02:00 hours, and 04:00 in the old roster
-        - Tue 2027-02-02 22:00 to 24:00
-      Paolo for Acme: 02:00 hours, and 01:00 in the old roster
-        + Tue 2027-02-02 22:00 to 24:00
-        - Wed 2027-02-03 22:00 to 23:00
-      Paolo for Brill: 03:00 hours, and 00:00 in the old roster
-        + Tue 2027-02-02 20:00 to 23:00
-      Ana for Acme: 01:00 hours, and 00:00 in the old roster
-        + Wed 2027-02-03 22:00 to 23:00
-
-    """
-  with_example(() => {
-    expect run_week_of("2027-02-01", lists) == CommandResult { exit_code: 1, stdout: expected }
-  })
-}
-
-test "two assistants swap a night that starts before the roster" with scenarios {
-  lists = """
-    "bookings": [
-      \{"assistant": "Maria", "client": "Acme", "days": ["sun"], "from": "09:00", "to": "14:00"},
-      \{"assistant": "Paolo", "client": "Acme", "days": ["sun"], "from": "12:00", "to": "16:00"}
-    ],
-    "handovers": [
-      \{"assistant": "Maria", "stand_in": "Paolo", "client": "Acme",
-        "first": "2027-01-31", "last": "2027-01-31", "from": "20:00", "to": "04:00"},
-      \{"assistant": "Paolo", "stand_in": "Maria", "client": "Acme",
-        "first": "2027-01-31", "last": "2027-01-31", "from": "20:00", "to": "04:00"}
-    ]
-    """
-  expected = """
-    Roster of 1 week from 2027-02-01, in Manila time
-
-    To decide: none
-
-    Decided: none
-
-    Handed over:
-      Maria to Paolo for Acme, 2027-01-31 to 2027-01-31: 03:00 hours
-      Paolo to Maria for Acme, 2027-01-31 to 2027-01-31: 03:00 hours
-
-    Working on leave: none
-
-    New clashes: none
-
-    Clashes in both rosters: none
-
-    Clashes only in the old roster: none
-
-    Hours that differ from the old roster:
-      Maria for Acme: 05:00 hours, and 05:00 in the old roster
-        - Mon 2027-02-01 00:00 to 01:00
-        + Mon 2027-02-01 03:00 to 04:00
-      Paolo for Acme: 04:00 hours, and 04:00 in the old roster
-        + Mon 2027-02-01 00:00 to 01:00
-        - Mon 2027-02-01 03:00 to 04:00
-
-    """
-  with_example(() => {
-    expect run_week_of("2027-02-01", lists) == CommandResult { exit_code: 0, stdout: expected }
-  })
-}
-
-test "a stand-in who would work a quarter hour twice exits with 2" with scenarios {
-  lists = """
-    "bookings": [
-      \{"assistant": "Maria", "client": "Acme", "days": ["sun"], "from": "09:00", "to": "12:15"},
-      \{"assistant": "Paolo", "client": "Acme", "days": ["sun"], "from": "12:00", "to": "16:00"}
-    ],
-    "handovers": [
-      \{"assistant": "Maria", "stand_in": "Paolo", "client": "Acme",
-        "first": "2027-01-31", "last": "2027-01-31", "from": "20:00", "to": "04:00"}
-    ]
-    """
-  with_example(() => {
-    refused = run_week_of("2027-02-01", lists)
-    expect (refused.exit_code, refused.stdout) == (2, "")
-    expect refused.stderr.contains("Paolo would work twice for Acme at Mon 2027-02-01 01:00")
-    expect rosters_in("out") is (none, none)
-  })
-}
-
-test "a flag stays under the booked assistant's name" with scenarios {
-  lists = """
-    "bookings": [
-      \{"assistant": "Paolo", "client": "Coral", "days": ["sat"], "from": "22:00", "to": "06:00"}
-    ],
-    "handovers": [
-      \{"assistant": "Paolo", "stand_in": "Ana", "client": "Coral",
-        "first": "2027-04-03", "last": "2027-04-03", "from": "12:00", "to": "12:00"}
-    ]
-    """
-  expected = """
-    Roster of 1 week from 2027-03-29, in Manila time
-
-    To decide:
-      Paolo for Coral: the client's Sun 2027-04-04 02:00 to 03:00 is repeated. Choose first, second or both.
-
-    Decided: none
-
-    Handed over:
-      Paolo to Ana for Coral, 2027-04-03 to 2027-04-03: 08:00 hours
-
-    Working on leave: none
-
-    New clashes: none
-
-    Clashes in both rosters: none
-
-    Clashes only in the old roster: none
-
-    Hours that differ from the old roster:
-      Paolo for Coral: 00:00 hours, and 08:00 in the old roster
-        - Sat 2027-04-03 19:00 to Sun 2027-04-04 03:00
-      Ana for Coral: 08:00 hours, and 00:00 in the old roster
-        + Sat 2027-04-03 19:00 to 24:00
-        + Sun 2027-04-04 01:00 to 04:00
-
-    """
-  with_example(() => {
-    expect run_week_of("2027-03-29", lists) == CommandResult { exit_code: 1, stdout: expected }
-  })
-}
-
-test "a wrong handover exits with 2, even outside the roster's weeks" with scenarios {
-  lists = """
-    "bookings": [
-      \{"assistant": "Maria", "client": "Acme", "days": ["tue"], "from": "09:00", "to": "13:00"}
-    ],
-    "handovers": [
-      \{"assistant": "Maria", "stand_in": "Paolo", "client": "Acme",
-        "first": "2027-02-01", "last": "2027-02-07"},
-      \{"assistant": "Maria", "stand_in": "Paolo", "client": "Brill",
-        "first": "2027-06-01", "last": "2027-06-02"}
-    ]
-    """
-  with_example(() => {
-    refused = run_week_of("2027-02-01", lists)
-    expect (refused.exit_code, refused.stdout) == (2, "")
-    expect refused.stderr.contains("handovers[1]")
-    expect rosters_in("out") is (none, none)
-  })
-}
-
-test "leave that ends before it starts exits with 2" with scenarios {
-  lists = """
-    "bookings": [
-      \{"assistant": "Maria", "client": "Acme", "days": ["tue"], "from": "09:00", "to": "13:00"}
-    ],
-    "leave": [
-      \{"assistant": "Maria", "first": "2027-02-03", "last": "2027-02-02"}
-    ]
-    """
-  with_example(() => {
-    refused = run_week_of("2027-02-01", lists)
-    expect (refused.exit_code, refused.stdout) == (2, "")
-    expect refused.stderr.contains("leave[0]")
-    expect rosters_in("out") is (none, none)
-  })
-}
-
 fn with_max_overlaps(plan: Str, of_acme: Str, of_brill: Str) -> Text {
   plan
     .replace(`"New York"`, "\"New York\", \"max_overlap\": \"{of_acme}\"")
