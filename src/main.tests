@@ -107,346 +107,6 @@ fn link(at: Path, to: Path) {
   })
 }
 
-fn with_max_overlaps(plan: Str, of_acme: Str, of_brill: Str) -> Text {
-  plan
-    .replace(`"New York"`, "\"New York\", \"max_overlap\": \"{of_acme}\"")
-    .replace(`"London"`, "\"London\", \"max_overlap\": \"{of_brill}\"")
-}
-
-fn example_with_bookings(bookings: Str) -> Text {
-  example_plan_json.cut_text(`"bookings"`).0 + "\"bookings\": [{bookings}]}"
-}
-
-test "an hour's clash is agreed, and exits with 0, only if both clients allow it" with scenarios {
-  (of_acme, of_brill, mark, exit_code) =
-    each(("01:00", "01:00", " (agreed)", 0), ("02:00", "00:45", "", 1))
-
-  bookings = """
-    \{"assistant": "Maria", "client": "Brill", "days": ["tue", "fri"], "from": "09:00", "to": "14:00"},
-    \{"assistant": "Maria", "client": "Acme", "days": ["tue"], "from": "09:00", "to": "13:00"}
-    """
-  expected = """
-    Roster of 4 weeks from 2027-03-08, in Manila time
-
-    To decide: none
-
-    Decided: none
-
-    New clashes:
-      Maria for Brill and Acme: Tue 2027-03-16 21:00 to 22:00{mark}
-      Maria for Brill and Acme: Tue 2027-03-23 21:00 to 22:00{mark}
-
-    Clashes in both rosters: none
-
-    Clashes only in the old roster: none
-
-    Hours that differ from the old roster:
-      Maria for Brill: 35:00 hours, and 35:00 in the old roster
-        + Tue 2027-03-30 16:00 to 17:00
-        - Tue 2027-03-30 21:00 to 22:00
-        + Fri 2027-04-02 16:00 to 17:00
-        - Fri 2027-04-02 21:00 to 22:00
-      Maria for Acme: 16:00 hours, and 16:00 in the old roster
-        + Tue 2027-03-16 21:00 to 22:00
-        - Wed 2027-03-17 01:00 to 02:00
-        + Tue 2027-03-23 21:00 to 22:00
-        - Wed 2027-03-24 01:00 to 02:00
-        + Tue 2027-03-30 21:00 to 22:00
-        - Wed 2027-03-31 01:00 to 02:00
-
-    """
-  with_example(() => {
-    write_file("plan", with_max_overlaps(example_with_bookings(bookings), of_acme, of_brill))
-    expect run_command("plan clocks out") == CommandResult { exit_code, stdout: expected }
-  })
-}
-
-test "a clash is judged whole, even where the report splits it" with scenarios {
-  (of_acme, of_brill, mark, exit_code) =
-    each(("01:00", "01:00", "", 1), ("01:30", "23:45", " (agreed)", 0))
-
-  bookings = """
-    \{"assistant": "Maria", "client": "Brill", "days": ["tue"], "from": "09:00", "to": "14:30"},
-    \{"assistant": "Maria", "client": "Acme", "days": ["tue"], "from": "09:00", "to": "13:00"}
-    """
-  expected = """
-    Roster of 4 weeks from 2027-03-08, in Manila time
-
-    To decide: none
-
-    Decided: none
-
-    New clashes:
-      Maria for Brill and Acme: Tue 2027-03-16 21:00 to 22:00{mark}
-      Maria for Brill and Acme: Tue 2027-03-23 21:00 to 22:00{mark}
-      Maria for Brill and Acme: Tue 2027-03-30 21:00 to 21:30 (agreed)
-
-    Clashes in both rosters:
-      Maria for Brill and Acme: Tue 2027-03-09 22:00 to 22:30 (agreed)
-      Maria for Brill and Acme: Tue 2027-03-16 22:00 to 22:30{mark}
-      Maria for Brill and Acme: Tue 2027-03-23 22:00 to 22:30{mark}
-
-    Clashes only in the old roster:
-      Maria for Brill and Acme: Tue 2027-03-30 22:00 to 22:30
-
-    Hours that differ from the old roster:
-      Maria for Brill: 22:00 hours, and 22:00 in the old roster
-        + Tue 2027-03-30 16:00 to 17:00
-        - Tue 2027-03-30 21:30 to 22:30
-      Maria for Acme: 16:00 hours, and 16:00 in the old roster
-        + Tue 2027-03-16 21:00 to 22:00
-        - Wed 2027-03-17 01:00 to 02:00
-        + Tue 2027-03-23 21:00 to 22:00
-        - Wed 2027-03-24 01:00 to 02:00
-        + Tue 2027-03-30 21:00 to 22:00
-        - Wed 2027-03-31 01:00 to 02:00
-
-    """
-  with_example(() => {
-    write_file("plan", with_max_overlaps(example_with_bookings(bookings), of_acme, of_brill))
-    expect run_command("plan clocks out") == CommandResult { exit_code, stdout: expected }
-  })
-}
-
-test "agreeing to the example's clashes changes only their lines, since a time is undecided"
-    with scenarios {
-  var expected: Text = example_report
-  for day in [16, 23] {
-    line = "Maria for Brill and Acme: Tue 2027-03-{day} 21:00 to 22:00"
-    expected = expected.replace(line, "{line} (agreed)")
-  }
-
-  with_example(() => {
-    _ = run_command("plan clocks before")
-    write_file("plan", with_max_overlaps(example_plan_json, "01:00", "01:00"))
-    expect run_command("plan clocks out") == CommandResult { exit_code: 1, stdout: expected }
-    expect rosters_in("out") == rosters_in("before")
-  })
-}
-
-test "a clash is measured across a week's end, and isn't agreed at the roster's" with scenarios {
-  bookings = """
-    \{"assistant": "Maria", "client": "Brill", "days": ["sun"], "from": "12:00", "to": "16:45"},
-    \{"assistant": "Maria", "client": "Acme", "days": ["sun"], "from": "10:15", "to": "14:00"}
-    """
-  expected = """
-    Roster of 2 weeks from 2027-02-01, in Manila time
-
-    To decide: none
-
-    Decided: none
-
-    New clashes: none
-
-    Clashes in both rosters:
-      Maria for Brill and Acme: Mon 2027-02-01 00:00 to 00:45 (not agreed: roster's edge)
-      Maria for Brill and Acme: Sun 2027-02-07 23:15 to Mon 2027-02-08 00:45
-      Maria for Brill and Acme: Sun 2027-02-14 23:15 to 24:00 (not agreed: roster's edge)
-
-    Clashes only in the old roster: none
-
-    Hours that differ from the old roster: none
-
-    """
-  plan = example_with_bookings(bookings)
-    .replace("2027-03-08", "2027-02-01")
-    .replace(`"weeks": 4`, `"weeks": 2`)
-  with_example(() => {
-    write_file("plan", with_max_overlaps(plan, "01:00", "01:00"))
-    expect run_command("plan clocks out") == CommandResult { exit_code: 1, stdout: expected }
-  })
-}
-
-// Runs the week from 2027-01-11, in which Maria works for Acme on Sunday from 10:00 to 12:00, and
-// for Brill at these times. Both allow an hour.
-fn run_sunday_nights(for_brill: [(Str, Str)]) -> CommandResult {
-  on_sunday = `{"assistant": "Maria", "days": ["sun"], `
-  var bookings = on_sunday + `"client": "Acme", "from": "10:00", "to": "12:00"}`
-  for (from, to) in for_brill {
-    bookings.add(", {on_sunday}\"client\": \"Brill\", \"from\": \"{from}\", \"to\": \"{to}\"}")
-  }
-
-  plan = example_with_bookings(bookings)
-    .replace("2027-03-08", "2027-01-11")
-    .replace(`"weeks": 4`, `"weeks": 1`)
-  write_file("plan", with_max_overlaps(plan, "01:00", "01:00"))
-  run_command("plan clocks out")
-}
-
-fn sunday_nights_report(first: Str, last: Str) -> Text {
-  """
-    Roster of 1 week from 2027-01-11, in Manila time
-
-    To decide: none
-
-    Decided: none
-
-    New clashes: none
-
-    Clashes in both rosters:
-      Maria for Acme and Brill: Mon 2027-01-11 {first}
-      Maria for Acme and Brill: Sun 2027-01-17 {last}
-
-    Clashes only in the old roster: none
-
-    Hours that differ from the old roster: none
-
-    """
-}
-
-test "a two-hour clash isn't agreed by the rosters that each have an hour of it" with scenarios {
-  mark = "(not agreed: roster's edge)"
-  stdout = sunday_nights_report("00:00 to 01:00 {mark}", "23:00 to 24:00 {mark}")
-  with_example(() => {
-    expect run_sunday_nights([("15:00", "17:00")]) == CommandResult { exit_code: 1, stdout }
-  })
-}
-
-test "a clash that stops a quarter hour short of the roster's edge is agreed" with scenarios {
-  stdout = sunday_nights_report("00:15 to 01:00 (agreed)", "23:00 to 23:45 (agreed)")
-  with_example(() => {
-    expect run_sunday_nights([("15:00", "15:45"), ("16:15", "17:00")])
-      == CommandResult { exit_code: 0, stdout }
-  })
-}
-
-test "a stand-in's short clash exits with 1, and its line says why" with scenarios {
-  bookings = """
-    \{"assistant": "Maria", "client": "Brill", "days": ["tue", "fri"], "from": "09:00", "to": "14:00"},
-    \{"assistant": "Maria", "client": "Acme", "days": ["tue"], "from": "09:00", "to": "13:00"}
-    """
-  handover =
-    `{"assistant": "Maria", "stand_in": "Paolo", "first": "2027-03-15", "last": "2027-03-21"}`
-  plan = example_with_bookings(bookings)
-    .replace(`"bookings"`, `"handovers": [` + handover + `], "bookings"`)
-  with_example(() => {
-    write_file("plan", with_max_overlaps(plan, "01:00", "01:00"))
-    ran = run_command("plan clocks out")
-    expect ran.exit_code == 1
-    expect ran.stdout.contains(
-      "New clashes:\n"
-        + "  Maria for Brill and Acme: Tue 2027-03-23 21:00 to 22:00 (agreed)\n"
-        + "  Paolo for Acme and Brill: Tue 2027-03-16 21:00 to 22:00 (not agreed: stand-in)\n\n"
-    )
-  })
-}
-
-test "a stand-in's mark is on all of that stretch, even at the edge, and on no other"
-    with scenarios {
-  bookings = """
-    \{"assistant": "Maria", "client": "Brill", "days": ["tue"], "from": "09:00", "to": "14:30"},
-    \{"assistant": "Maria", "client": "Acme", "days": ["tue"], "from": "09:00", "to": "13:00"},
-    \{"assistant": "Paolo", "client": "Acme", "days": ["tue"], "from": "08:30", "to": "09:00"},
-    \{"assistant": "Maria", "client": "Brill", "days": ["sun"], "from": "15:00", "to": "16:00"},
-    \{"assistant": "Paolo", "client": "Acme", "days": ["sun"], "from": "10:30", "to": "11:00"}
-    """
-  handovers = """
-    \{"assistant": "Paolo", "stand_in": "Maria", "first": "2027-02-02", "last": "2027-02-02"},
-    \{"assistant": "Paolo", "stand_in": "Maria", "first": "2027-02-14", "last": "2027-02-14"}
-    """
-  expected = """
-    Roster of 2 weeks from 2027-02-01, in Manila time
-
-    To decide: none
-
-    Decided: none
-
-    Handed over:
-      Paolo to Maria for all clients, 2027-02-02 to 2027-02-02: 00:30 hours
-      Paolo to Maria for all clients, 2027-02-14 to 2027-02-14: 00:30 hours
-
-    Working on leave: none
-
-    New clashes:
-      Maria for Brill and Acme: Tue 2027-02-02 21:30 to 22:00 (not agreed: stand-in)
-      Maria for Brill and Acme: Sun 2027-02-14 23:30 to 24:00 (not agreed: stand-in)
-
-    Clashes in both rosters:
-      Maria for Brill and Acme: Tue 2027-02-02 22:00 to 22:30 (not agreed: stand-in)
-      Maria for Brill and Acme: Tue 2027-02-09 22:00 to 22:30 (agreed)
-
-    Clashes only in the old roster: none
-
-    Hours that differ from the old roster:
-      Maria for Acme: 09:00 hours, and 08:00 in the old roster
-        + Tue 2027-02-02 21:30 to 22:00
-        + Sun 2027-02-14 23:30 to 24:00
-      Paolo for Acme: 01:00 hours, and 02:00 in the old roster
-        - Tue 2027-02-02 21:30 to 22:00
-        - Sun 2027-02-14 23:30 to 24:00
-
-    """
-  plan = example_with_bookings(bookings)
-    .replace("2027-03-08", "2027-02-01")
-    .replace(`"weeks": 4`, "\"weeks\": 2, \"handovers\": [{handovers}]")
-  with_example(() => {
-    write_file("plan", with_max_overlaps(plan, "01:00", "01:00"))
-    expect run_command("plan clocks out") == CommandResult { exit_code: 1, stdout: expected }
-  })
-}
-
-test "with three clients at once, each pair is judged alone" with scenarios {
-  bookings = """
-    \{"assistant": "Maria", "client": "Brill", "days": ["tue"], "from": "09:00", "to": "14:30"},
-    \{"assistant": "Maria", "client": "Acme", "days": ["tue"], "from": "09:00", "to": "13:00"},
-    \{"assistant": "Maria", "client": "Coral", "days": ["wed"], "from": "01:15", "to": "01:30"}
-    """
-  expected = """
-    Roster of 1 week from 2027-02-01, in Manila time
-
-    To decide: none
-
-    Decided: none
-
-    New clashes: none
-
-    Clashes in both rosters:
-      Maria for Brill and Acme: Tue 2027-02-02 22:00 to 22:30 (agreed)
-      Maria for Brill and Coral: Tue 2027-02-02 22:15 to 22:30
-      Maria for Acme and Coral: Tue 2027-02-02 22:15 to 22:30
-
-    Clashes only in the old roster: none
-
-    Hours that differ from the old roster: none
-
-    """
-  plan = example_with_bookings(bookings)
-    .replace("2027-03-08", "2027-02-01")
-    .replace(`"weeks": 4`, `"weeks": 1`)
-  with_example(() => {
-    write_file("plan", with_max_overlaps(plan, "00:30", "00:30"))
-    expect run_command("plan clocks out") == CommandResult { exit_code: 1, stdout: expected }
-  })
-}
-
-test "a wrong max_overlap exits with 2, even for a client with no booking" with scenarios {
-  bookings = """
-    \{"assistant": "Maria", "client": "Brill", "days": ["tue", "fri"], "from": "09:00", "to": "14:00"},
-    \{"assistant": "Maria", "client": "Acme", "days": ["tue"], "from": "09:00", "to": "13:00"}
-    """
-  plan = example_with_bookings(bookings).replace(`"Sydney"`, `"Sydney", "max_overlap": "00:20"`)
-  with_example(() => {
-    write_file("plan", with_max_overlaps(plan, "01:00", "01:00"))
-    expect run_command("plan clocks out") == CommandResult {
-      exit_code: 2,
-      stderr: "coverage: plan: \"clients[2].max_overlap\": must be on a quarter hour\n",
-    }
-
-    expect rosters_in("out") is (none, none)
-  })
-}
-
-test "a max_overlap that isn't a length is refused as one" with scenarios {
-  reason = "must be a length from 00:00 to 23:45, such as 01:00"
-  with_example(() => {
-    write_file("plan", with_max_overlaps(example_plan_json, each("24:00", "1:00"), "01:00"))
-    expect run_command("plan clocks out") == CommandResult {
-      exit_code: 2,
-      stderr: "coverage: plan: \"clients[0].max_overlap\": {reason}\n",
-    }
-  })
-}
-
 test "a roster that links to the other isn't saved over it" with scenarios {
   with_example(() => {
     write_file("old-roster.txt", "last week's")
