@@ -1,11 +1,9 @@
 // Reads the JSON file of clock change tables, which has one for each zone.
 import json { Json }
 import time
+import ./bad_input { BadInput }
 import ./clock { Change, ChangeTooSoon, ClockTable, Covers, UnconfirmedChange }
 import ./quarters { Instant, Offset }
-
-// A mistake in an input file. The message says where it is.
-pub data BadInput { message: Text }
 
 // An offset that's written like -05:00 or +05:45.
 pub data UtcOffset { quarters: Offset }

@@ -4,7 +4,7 @@
 import file_details
 import io
 import system
-import ./clock_file { BadInput }
+import ./bad_input { BadInput }
 
 // Systems take a longer chain than this for a loop.
 const max_links = 40

@@ -7,7 +7,8 @@ import file_details
 import io
 import system
 import unix { FileInfo }
-import ./clock_file { BadInput, read_clocks }
+import ./bad_input { BadInput }
+import ./clock_file { read_clocks }
 import ./flags { find_flags }
 import ./links { leads_out, may_hold_input }
 import ./plan { Plan, read_plan }

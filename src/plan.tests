@@ -1,4 +1,5 @@
 import random { Rng }
+import unicode
 import ./examples { all_2027, date, march }
 import ./report { report }
 import ./review { Review }
