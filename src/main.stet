@@ -11,7 +11,8 @@ import ./bad_input { BadInput }
 import ./clock_file { read_clocks }
 import ./flags { find_flags }
 import ./links { leads_out, may_hold_input }
-import ./plan { Plan, read_plan }
+import ./plan { Plan }
+import ./plan_file { read_plan }
 import ./report { report }
 import ./review { Review, has_edge_clash, has_long_clash, has_stand_in_clash, has_work_on_leave }
 import ./writers { BadDecision, BadHandover, Misread, Written }
