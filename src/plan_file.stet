@@ -1,4 +1,6 @@
 // Reads the JSON file that says who is booked when, and turns it into a Plan.
+part plan_file/bookings, plan_file/clients, plan_file/decisions, plan_file/times
+
 import json { Json }
 import time
 import ./bad_input { BadInput, refuse }
@@ -13,25 +15,6 @@ import ./plan { Plan, covers_all }
 import ./quarters { Instant, QuarterOfDay, per_day }
 import ./window { Window }
 
-type ClockTime = time.TimeOfDay where quarters.of_day(it) is not none, "must be on a quarter hour"
-type DayName = mon | tue | wed | thu | fri | sat | sun
-type Days = List<DayName> where it.size > 0, "must name at least one day"
-
-// A length of time, which has the form and the range of a time of day.
-data Length { reading: time.TimeOfDay }
-
-Length is Shown {
-  fn text(self) -> Text { "{@reading}" }
-}
-
-Length is FromText {
-  misfit = "must be a length from 00:00 to 23:45, such as 01:00"
-
-  fn read(text: Str) -> Length? { Length { reading: try time.TimeOfDay.parse(text) } }
-}
-
-type MaxOverlap = Length where quarters.of_day(it.reading) is not none, "must be on a quarter hour"
-
 data PlanInput is Json {
   first_week: time.Date,
   weeks: Int,
@@ -42,17 +25,6 @@ data PlanInput is Json {
   handovers: List<HandoverInput> = [],
   leave: List<LeaveInput> = [],
 }
-
-data Client {
-  name: Name,
-  zone: Text,
-  holidays: List<time.Date> = [],
-  old_offset: UtcOffset?,
-  max_overlap: MaxOverlap?,
-}
-
-data Booking { assistant: Name, client: Name, days: Days, from: ClockTime, to: ClockTime }
-data Decision { assistant: Name, client: Name, date: time.Date, choice: Choice }
 
 data HandoverInput {
   assistant: Name,
@@ -71,8 +43,6 @@ data LeaveInput {
   from: ClockTime?,
   to: ClockTime?,
 }
-
-type Duties = Map<(Text, Text), Duty>
 
 // Some booked clients' tables don't cover the period. `zones` has what each of them does cover.
 data Uncovered { period: Period, zones: Map<Text, Covers> }
@@ -158,67 +128,10 @@ fn plan_of(input: PlanInput, clocks: Map<Text, ClockTable>) -> Plan {
   Plan { period, duties: duties.values(), handovers, leave, ranks, max_overlaps }
 }
 
-fn read_max_overlaps(clients: [Client]) -> Map<Text, Size> {
-  claim every client in clients { client.max_overlap is none or result.has(client.name) }
-  claim every name, length in result {
-    any client in clients {
-      client.name == name and client.max_overlap?.reading.ms_since_midnight() == length * 900_000
-    }
-  }
-
-  var lengths = Map<Text, Size>()
-  for client in clients {
-    if client.max_overlap is some(given) { lengths[client.name] = quarter_of(given.reading) }
-  }
-
-  lengths
-}
-
 fn positions(names: [Name]) -> Map<Text, Int> {
   var found = Map<Text, Int>()
   for at, name in names { found[name] = at }
   found
-}
-
-// True if the booking has this shift. A shift lasts a day at most, so its two ends fix its length.
-spec fn Booking.has(self, shift: WeeklyShift) -> Bool {
-  (any day in @days { Int(day) + 1 == shift.weekday })
-    and @from.ms_since_midnight() == shift.start * 900_000
-    and @to.ms_since_midnight() == (shift.start + shift.length) % 96 * 900_000
-}
-
-spec fn has_booked_shifts(duty: Duty, bookings: [Booking]) -> Bool {
-  every shift: WeeklyShift {
-    duty.shifts.has(shift) == any booking in bookings {
-      booking.assistant == duty.assistant and booking.client == duty.client and booking.has(shift)
-    }
-  }
-}
-
-spec fn follows_client(duty: Duty, client: Client, clock: ClockTable) -> Bool {
-  duty.client == client.name
-    and duty.clock == clock
-    and duty.old_offset == (client.old_offset?.quarters else clock.first_offset)
-    and every day: Int {
-      duty.holidays.has(day) == any date in client.holidays { date.day_number() == day }
-    }
-}
-
-spec fn has_listed_client(duty: Duty, clients: [Client], clocks: Map<Text, ClockTable>) -> Bool {
-  any client in clients {
-    clocks.get(client.zone) is some(clock) and follows_client(duty, client, clock)
-  }
-}
-
-spec fn has_own_decisions(duty: Duty, decisions: [Decision]) -> Bool {
-  every day: Int, choice: Choice {
-    (duty.decisions.get(day) == choice) == any decision in decisions {
-      decision.assistant == duty.assistant
-        and decision.client == duty.client
-        and decision.date.day_number() == day
-        and decision.choice == choice
-    }
-  }
 }
 
 spec fn has_booking(input: PlanInput, client: Text) -> Bool {
@@ -277,154 +190,6 @@ fn Uncovered.message(self) -> Text {
 
 fn range_text(from: Instant, until: Instant) -> Text {
   "{quarters.instant_text(from)} until {quarters.instant_text(until)}"
-}
-
-fn book_duties(input: PlanInput, clocks: Map<Text, ClockTable>) -> Duties {
-  claim if succeeds {
-    every booking in input.bookings { result.has((booking.assistant, booking.client)) }
-  }
-
-  claim if succeeds {
-    every key, duty in result {
-      key == (duty.assistant, duty.client)
-        and has_booked_shifts(duty, input.bookings)
-        and has_listed_client(duty, input.clients, clocks)
-        and (any name in input.assistants { name == duty.assistant })
-        and duty.decisions.is_empty()
-    }
-  }
-
-  claim if succeeds {
-    every _, duty in result { has_booking(input, duty.client) }
-  }
-
-  assistants = Set.of(input.assistants)
-  clients = Map.of(input.clients, client => (client.name, client))
-
-  var duties: Duties = Map()
-  for index, booking in input.bookings {
-    invariant every done in input.bookings[..index] { duties.has((done.assistant, done.client)) }
-    invariant every key, duty in duties {
-      key == (duty.assistant, duty.client) and duty.decisions.is_empty()
-    }
-
-    invariant every _, duty in duties { has_booked_shifts(duty, input.bookings[..index]) }
-    invariant every _, duty in duties {
-      any name in input.assistants { name == duty.assistant }
-    }
-
-    invariant every _, duty in duties { has_listed_client(duty, input.clients, clocks) }
-    invariant every _, duty in duties { has_booking(input, duty.client) }
-
-    if not assistants.has(booking.assistant) {
-      refuse("bookings", index, "{booking.assistant} isn't one of the assistants")
-    }
-
-    client = clients.get(booking.client)
-      else refuse("bookings", index, "{booking.client} isn't one of the clients")
-    edit duty = duties.get_or_insert_by(
-      (booking.assistant, booking.client),
-      () => new_duty(booking.assistant, client, clocks[client.zone]),
-    )
-
-    duty.shifts.append(booking.shifts())
-  }
-
-  duties
-}
-
-fn new_duty(assistant: Str, client: Client, clock: ClockTable) -> Duty {
-  claim follows_client(result, client, clock)
-
-  Duty {
-    assistant,
-    client: client.name,
-    clock,
-    old_offset: client.old_offset?.quarters else clock.first_offset,
-    holidays: Set.of(client.holidays.map(date => Int(date.day_number()))),
-  }
-}
-
-fn quarter_of(clock_time: ClockTime) -> QuarterOfDay {
-  quarters.of_day(clock_time) else panic("a ClockTime is on a quarter hour")
-}
-
-// Unless hours end later in the day than they start, they end the next day.
-fn length_between(start: QuarterOfDay, end: QuarterOfDay) -> ShiftLength {
-  if end > start { end - start } else { end + per_day - start }
-}
-
-fn Booking.shifts(self) -> List<WeeklyShift> {
-  claim every shift: WeeklyShift { result.has(shift) == @has(shift) }
-
-  start = quarter_of(@from)
-  length = length_between(start, quarter_of(@to))
-  @days.map(day => WeeklyShift { weekday: Int(day) + 1, start, length })
-}
-
-spec fn differ_only_in_decisions(after: Duties, before: Duties) -> Bool {
-  (every key, _ in before { after.has(key) }) and every key, duty in after {
-    before.get(key) is some(was) and identical(duty, Duty { ..was, decisions: duty.decisions })
-  }
-}
-
-fn record_decisions(edit duties: Duties, decisions: [Decision]) {
-  require every key, duty in duties {
-    key == (duty.assistant, duty.client) and duty.decisions.is_empty()
-  }
-
-  claim if succeeds {
-    every _, duty in duties { has_own_decisions(duty, decisions) }
-  }
-
-  claim if succeeds { differ_only_in_decisions(duties, old duties) }
-
-  for index, decision in decisions {
-    invariant every _, duty in duties { has_own_decisions(duty, decisions[..index]) }
-    invariant differ_only_in_decisions(duties, old duties)
-
-    edit duty = duties.get((decision.assistant, decision.client))
-      else refuse("decisions", index, "{decision.assistant} has no booking with {decision.client}")
-    day = decision.date.day_number()
-    if duty.decisions.has(day) {
-      refuse("decisions", index, "{decision.date} is already decided")
-    }
-
-    duty.decisions[day] = decision.choice
-  }
-}
-
-table BadWindow | message: Str {
-  backward      | "last is before first"
-  one_time      | "from and to must be given together"
-}
-
-spec fn is_window(
-  window: Window,
-  first: time.Date,
-  last: time.Date,
-  from: ClockTime?,
-  to: ClockTime?,
-) -> Bool {
-  window.first == first and window.last == last and match (from, to) {
-    (some(opens), some(closes)) => opens.ms_since_midnight() == window.start * 900_000
-      and closes.ms_since_midnight() == (window.start + window.length) % 96 * 900_000
-    (none, none) => window.start == 0 and window.length == 96
-    else => false
-  }
-}
-
-fn window_of(first: time.Date, last: time.Date, from: ClockTime?, to: ClockTime?) -> Window {
-  claim if succeeds { is_window(result, first, last, from, to) }
-
-  if last.day_number() < first.day_number() { fail BadWindow.backward }
-  (start, end) = match (from, to) {
-    (some(opens), some(closes)) => (quarter_of(opens), quarter_of(closes))
-    (none, none) => (0, 0)
-    else => fail BadWindow.one_time
-  }
-
-  Window { first, last, start, length: length_between(start, end) }
 }
 
 spec fn are_handovers(handovers: [Handover], inputs: [HandoverInput]) -> Bool {

@@ -1,6 +1,6 @@
 import random { Rng }
 import unicode
-import ./examples { all_2027, date, march }
+import ./examples { all_2027, march }
 import ./report { report }
 import ./review { Review }
 import ./writers { write_new, write_old }
@@ -30,37 +30,6 @@ fn read(text: Str) -> Plan {
   read_plan(text, Map.of_pairs([("East", ClockTable.new(-20, all_2027))]))
 }
 
-test "bookings are gathered into a duty for each assistant and client" {
-  maria = Duty {
-    assistant: "Maria",
-    client: "Acme",
-    clock: ClockTable.new(-20, all_2027),
-    old_offset: -20,
-    shifts: [
-      WeeklyShift { weekday: 1, start: 88, length: 33 },
-      WeeklyShift { weekday: 7, start: 88, length: 33 },
-      WeeklyShift { weekday: 3, start: 95, length: 1 },
-    ],
-    holidays: Set.of([Int(date(3, 5).day_number())]),
-    decisions: Map.of_pairs([(date(3, 14).day_number(), :drop), (date(11, 7).day_number(), :both)]),
-  }
-
-  jose = Duty {
-    assistant: "José",
-    client: "Brill",
-    clock: ClockTable.new(-20, all_2027),
-    old_offset: -16,
-    shifts: [WeeklyShift { weekday: 2, start: 36, length: 96 }],
-  }
-
-  ranks = Ranks {
-    assistants: Map.of_pairs([("Maria", 0), ("José", 1)]),
-    clients: Map.of_pairs([("Acme", 0), ("Brill", 1)]),
-  }
-
-  expect read(sample) == Plan { period: Period.new(date(3, 1), 2), duties: [maria, jose], ranks }
-}
-
 test "a mistake in a plan is refused, with where it is" {
   (right, wrong, message) = each(
     ("2027-03-01", "2027-03-02", "first_week must be a Monday"),
@@ -81,43 +50,6 @@ test "a mistake in a plan is refused, with where it is" {
   )
 
   expect read(sample.replace(right, wrong)) fails BadInput { message }
-}
-
-// Adds a client who has no booking.
-fn with_max_overlap(value: Str) -> Text {
-  coral = `{"name": "Coral", "zone": "East", "max_overlap": ` + value + "}, "
-  sample.replace(`"clients": [`, `"clients": [` + coral)
-}
-
-test "max_overlap is read in quarter hours, and is 00:00 if it's left out" {
-  (value, length) = each((`"00:00"`, 0), (`"01:15:00"`, 5), (`"23:45"`, 95), ("null", 0))
-  plan = read(with_max_overlap(value))
-  expect (plan.max_overlap("Coral"), plan.max_overlap("Acme")) == (length, 0)
-}
-
-test "a wrong max_overlap is refused by name, even for a client with no booking" {
-  value =
-    each(`"00:20"`, `"01:00:01"`, `"24:00"`, `"-00:15"`, `"1:00"`, `""`, "0", "900000", "true")
-  _ = read(with_max_overlap(value)) catch BadInput { message } {
-    expect message.contains("clients[0].max_overlap")
-    return
-  }
-
-  panic("{value} was accepted")
-}
-
-test "however a max_overlap is spelled, it's read as a length, or refused as one" {
-  hours = each("", "0", "1", "00", "01", "23", "24", "99", "100", "-01", "+01", " 01")
-  rest = each("", ":", ":0", ":00", ":45", ":60", ".30", "h", ":00 ", ":45:00")
-  given = json.quote(hours + rest)
-  if hours is "00" | "01" | "23" and rest is ":00" | ":45" | ":45:00" {
-    expect quarters.hours_text(read(with_max_overlap(given)).max_overlap("Coral"))
-      == hours + rest[..3]
-  } else {
-    expect read(with_max_overlap(given)) fails BadInput {
-      message: `"clients[0].max_overlap": must be a length from 00:00 to 23:45, such as 01:00`,
-    }
-  }
 }
 
 fn with_list(name: Str, entries: [Str]) -> Text {
