@@ -12,8 +12,11 @@ pub data Handover { assistant: Text, stand_in: Text, client: Text?, window: Wind
 // Where the plan lists each name, which decides the order of new duties.
 pub data Ranks { assistants: Map<Text, Int> = Map(), clients: Map<Text, Int> = Map() }
 
-// Who works after the handovers, how many quarter hours each of those moved, and who received them.
-pub data Staffing { entries: List<Entry>, moved: List<Size>, received: List<Move> }
+// Who works after the handovers, how much each of those moved, and who received it.
+pub data Staffing { entries: List<Entry>, totals: List<HandoverTotal>, received: List<Move> }
+
+// A handover, and how many quarter hours it moved.
+pub data HandoverTotal { handover: Handover, moved: Size }
 
 // A stand-in would work this slot twice for one client, who would be an assistant short.
 pub data Doubled { stand_in: Text, client: Text, slot: Size }
@@ -71,18 +74,17 @@ pub fn hand_over(
 
   // All hours are released before any are received, so none is passed on, and two people can swap.
   var entries = placed
-  var (moves, moved) = release_all(edit entries, handovers, period)
+  var (moves, totals) = release_all(edit entries, handovers, period)
   moves.sort_by(move => (ranks.assistants[move.stand_in], ranks.clients[move.client]))
   receive_all(edit entries, moves, period)
-  Staffing { entries, moved, received: moves }
+  Staffing { entries, totals, received: moves }
 }
 
-// Returns the moves, and how many quarter hours each handover released.
 fn release_all(
   edit entries: List<Entry>,
   handovers: [Handover],
   period: Period,
-) -> (List<Move>, List<Size>) {
+) -> (List<Move>, List<HandoverTotal>) {
   require every entry in entries { entry.coverage.size == period.slots() }
 
   claim starts_with_duties(entries, old entries)
@@ -96,7 +98,7 @@ fn release_all(
     work.count_moving(result.0) == work.count_handed(old entries, handovers, period)
   }
 
-  var moves = List<Move>(), moved = List<Size>()
+  var moves = List<Move>(), totals = List<HandoverTotal>()
   for done, handover in handovers {
     invariant every entry in entries { entry.coverage.size == period.slots() }
     invariant is_left(entries, old entries, handovers[..done], period)
@@ -124,11 +126,11 @@ fn release_all(
       one_more_handover(work, old entries, before, entries, handovers, done, period)
     }
 
-    moved.push(released.sum(move => move.slots.size))
+    totals.push(HandoverTotal { handover, moved: released.sum(move => move.slots.size) })
     moves.append(released)
   }
 
-  (moves, moved)
+  (moves, totals)
 }
 
 fn Handover.applies_to(self, entry: Entry) -> Bool {

@@ -16,13 +16,14 @@ fn hours_to(stand_in: Str, client: Str, start: Size, end: Size) -> Move {
 test "one client's hours join the stand-in's duty, and the rest stay" {
   brill = working("Maria", "Brill", [(9, 12)])
   placed = [brill, working("Maria", "Acme", [(9, 12)]), working("Paolo", "Acme", [(1, 2)])]
-  expect staffing(placed, [monday("Maria", "Paolo", 0, 10, "Acme")]) == Staffing {
+  handover = monday("Maria", "Paolo", 0, 10, "Acme")
+  expect staffing(placed, [handover]) == Staffing {
     entries: [
       brill,
       working("Maria", "Acme", [(10, 12)]),
       working("Paolo", "Acme", [(1, 2), (9, 10)]),
     ],
-    moved: [4],
+    totals: [HandoverTotal { handover, moved: 4 }],
     received: [hours_to("Paolo", "Acme", 9, 10)],
   }
 }
@@ -38,7 +39,10 @@ test "the first handover wins, emptied duties stay, and new ones follow in the l
       working("Paolo", "Acme", [(10, 12)]),
       working("Ana", "Acme", [(9, 10)]),
     ],
-    moved: [4, 16],
+    totals: [
+      HandoverTotal { handover: handovers[0], moved: 4 },
+      HandoverTotal { handover: handovers[1], moved: 16 },
+    ],
     received: [
       hours_to("Paolo", "Brill", 11, 13),
       hours_to("Paolo", "Acme", 10, 12),
@@ -52,7 +56,10 @@ test "received hours aren't passed on, and a handover that moves nothing makes n
   handovers = [monday("Maria", "Paolo", 0, 24), monday("Paolo", "Ana", 0, 24)]
   expect staffing(placed, handovers) == Staffing {
     entries: [working("Maria", "Acme", []), working("Paolo", "Acme", [(9, 12)])],
-    moved: [12, 0],
+    totals: [
+      HandoverTotal { handover: handovers[0], moved: 12 },
+      HandoverTotal { handover: handovers[1], moved: 0 },
+    ],
     received: [hours_to("Paolo", "Acme", 9, 12)],
   }
 }

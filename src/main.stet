@@ -150,22 +150,20 @@ fn run(options: Options) -> u8 {
   claim before writers.write_new(given) { load_plan(_) returned given }
   claim before writers.write_old(given) { load_plan(_) returned given }
   claim before save_rosters(_, _, saved) { writers.write_old(_) returned saved }
-  claim before Review.of(given, by_new, by_old, moved, received) {
+  claim before Review.of(given, by_new, by_old) {
     load_plan(_) returned given
-      and (any writers.write_new(_) returned roster {
-        roster.written.entries == by_new and roster.moved == moved and roster.received == received
-      })
-      and (any writers.write_old(_) returned written { written.entries == by_old })
+      and writers.write_new(_) returned by_new
+      and writers.write_old(_) returned by_old
   }
 
   // Exiting with 0 or 1 means that the rosters were saved, and that the whole report was printed.
   claim if succeeds { save_rosters returned _ }
-  claim before report(given) { Review.of(_, _, _, _, _) returned given }
+  claim before report(given) { Review.of(_, _, _) returned given }
   claim if succeeds {
     any report(_) returned text { io.printed() == text.bytes }
   }
 
-  claim every Review.of(_, _, _, _, _) returned reviewed {
+  claim every Review.of(_, _, _) returned reviewed {
     if succeeds {
       result == if reviewed.is_all_clear() { 0 } else { 1 }
     }
@@ -183,9 +181,7 @@ fn run(options: Options) -> u8 {
     }
   }
 
-  review = Review.of(
-    plan, new_roster.written.entries, old_roster.entries, new_roster.moved, new_roster.received,
-  )
+  review = Review.of(plan, new_roster, old_roster)
   save_rosters(options, new_roster.written, old_roster) catch io.Error(e) {
     fail Failure.no_output("{e}")
   }

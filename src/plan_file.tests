@@ -72,8 +72,6 @@ test "a damaged plan is refused, or gets both rosters and a report" (position: u
   var source = copy sample.bytes
   source[Int(position) % source.size] = new_byte
   plan = read(source.utf8_lossy()) catch BadInput(_) { return }
-  roster = write_new(plan)
-  review =
-    Review.of(plan, roster.written.entries, write_old(plan).entries, roster.moved, roster.received)
+  review = Review.of(plan, write_new(plan), write_old(plan))
   expect report(review).starts_with("Roster of ")
 }

@@ -3,7 +3,7 @@ import ./agreement { Verdict }
 import ./clashes { Clash, Compared }
 import ./duty { Anomaly, Choice }
 import ./flags { Flag }
-import ./handover { Handover }
+import ./handover { Handover, HandoverTotal }
 import ./period { Period }
 import ./placement { Coverage }
 import ./quarters { LocalTime, day_of, hours_text, local_text, per_day }
@@ -36,7 +36,7 @@ pub fn report(review: Review) -> Text {
   ]
 
   if review.has_leave or not review.handovers.is_empty() {
-    parts.push(section("Handed over", handover_lines(review)))
+    parts.push(section("Handed over", review.handovers.map(handover_line)))
     parts.push(section("Working on leave", leave_lines(review)))
   }
 
@@ -144,12 +144,10 @@ table prompt(anomaly: Anomaly) -> Str {
   :repeated => "Choose first, second or both"
 }
 
-fn handover_lines(review: Review) -> List<Text> {
-  List.filled_by(review.handovers.size, at => {
-    Handover { assistant, stand_in, client, window } = review.handovers[at]
-    "{assistant} to {stand_in} for {client else "all clients"}, "
-      + "{window.first} to {window.last}: {hours_text(review.moved[at])} hours"
-  })
+fn handover_line(total: HandoverTotal) -> Text {
+  Handover { assistant, stand_in, client, window } = total.handover
+  "{assistant} to {stand_in} for {client else "all clients"}, "
+    + "{window.first} to {window.last}: {hours_text(total.moved)} hours"
 }
 
 pub fn leave_line(period: Period, duty: Compared, span: Span) -> Text {

@@ -5,14 +5,7 @@ import ./plan { Plan }
 import ./writers
 
 fn review_plan(plan: Plan) -> Review {
-  roster = writers.write_new(plan)
-  Review.of(
-    plan,
-    roster.written.entries,
-    writers.write_old(plan).entries,
-    roster.moved,
-    roster.received,
-  )
+  Review.of(plan, writers.write_new(plan), writers.write_old(plan))
 }
 
 fn review_of(period: Period, duties: [Duty], leave: [Leave] = []) -> Review {
@@ -167,7 +160,7 @@ test "a stand-in's clash isn't agreed, whichever of its duties was received" {
 test "an agreed clash of someone's own hours needs no attention, whatever else they receive" {
   duties = sharing_an_hour.map(duty => Duty { ..duty, assistant: "Paolo" }) + [sundays(3, 1)]
   review = review_plan(Plan { ..allowing(4, duties), handovers: [maria_to_paolo] })
-  expect review.moved == [4] and review.is_all_clear()
+  expect review.handovers.map(total => total.moved) == [4] and review.is_all_clear()
 }
 
 test "a handover can shorten a clash until it's agreed" {

@@ -7,21 +7,20 @@ import ./agreement {
 }
 import ./clashes { Clash, Compared, find_clashes, is_listed, share_assistant }
 import ./flags { Flag, find_flags }
-import ./handover { Handover, Move }
+import ./handover { HandoverTotal, Move }
 import ./leave { work_on_leave, works_on_leave }
 import ./period { Period }
 import ./plan { Plan }
 import ./roster { Entry }
 import ./spans { Span, covers }
+import ./writers { NewRoster, Written }
 
-// `duties`, `flags` and `on_leave` have an item for each of the new roster's duties, and `moved`
-// has one for each handover.
+// `duties`, `flags` and `on_leave` have an item for each of the new roster's duties.
 pub data Review {
   period: Period,
   duties: List<Compared>,
   flags: List<List<Flag>>,
-  handovers: List<Handover>,
-  moved: List<Size>,
+  handovers: List<HandoverTotal>,
   has_leave: Bool,
   on_leave: List<List<Span>>,
   created: List<Clash>,
@@ -45,17 +44,15 @@ pub spec fn has_work_on_leave(entries: [Entry], plan: Plan) -> Bool {
 
 // Both rosters begin with the plan's duties. Any more in the new one were made for stand-ins, so
 // they have no flags, and no hours in the old one.
-pub fn Review.of(
-  plan: Plan,
-  by_new: [Entry],
-  by_old: [Entry],
-  moved: [Size],
-  received: [Move],
-) -> Review {
-  require by_new.size >= plan.duties.size, by_old.size == plan.duties.size
-  require moved.size == plan.handovers.size
-  require every entry in by_new { entry.coverage.size == plan.period.slots() }
-  require every entry in by_old { entry.coverage.size == plan.period.slots() }
+pub fn Review.of(plan: Plan, new_roster: NewRoster, old_roster: Written) -> Review {
+  require new_roster.written.entries.size >= plan.duties.size
+  require old_roster.entries.size == plan.duties.size
+  require every entry in new_roster.written.entries { entry.coverage.size == plan.period.slots() }
+  require every entry in old_roster.entries { entry.coverage.size == plan.period.slots() }
+
+  spec by_new = new_roster.written.entries
+  spec by_old = old_roster.entries
+  spec received = new_roster.received
 
   // Whatever the old roster says, nobody is double-booked in the new one without being listed.
   claim every first: Int, second: Int, slot: Int {
@@ -143,8 +140,9 @@ pub fn Review.of(
   claim every at in plan.duties.size..by_new.size { result.flags[at].is_empty() }
 
   slots = plan.period.slots()
-  duties = compare(plan, by_new, by_old, received)
-  flags = List.filled_by(by_new.size, at => {
+  entries = new_roster.written.entries
+  duties = compare(plan, entries, old_roster.entries, new_roster.received)
+  flags = List.filled_by(entries.size, at => {
     if plan.duties.get(at) is some(duty) { find_flags(duty, plan.period) } else { List<Flag>() }
   })
 
@@ -155,10 +153,9 @@ pub fn Review.of(
     period: plan.period,
     duties,
     flags,
-    handovers: plan.handovers,
-    moved,
+    handovers: new_roster.totals,
     has_leave: not plan.leave.is_empty(),
-    on_leave: by_new.map(entry => work_on_leave(entry, plan.leave, plan.period)),
+    on_leave: entries.map(entry => work_on_leave(entry, plan.leave, plan.period)),
     created,
     existing,
     cleared: find_clashes(duties, slots, :cleared),

@@ -1,7 +1,7 @@
 // Runs the old writer and the new one, and reads what each wrote with the old reader.
 import time
 import ./duty { Duty }
-import ./handover { Doubled, Move, Staffing, hand_over }
+import ./handover { Doubled, HandoverTotal, Move, Staffing, hand_over }
 import ./old_system { FixedDuty, FixedHours, OldSystem, ReadDuty }
 import ./period { Period }
 import ./placement { Collision, Coverage, needs_slot_twice, place }
@@ -12,9 +12,8 @@ import ./roster { Entry, Roster }
 // A roster file's text, and what the old reader sees in it. Only `read_back` makes one.
 pub type Written { pub readonly text: Text, pub readonly entries: List<Entry> }
 
-// `moved` has the number of quarter hours that each of the plan's handovers moved, and `received`
-// has the hours that stand-ins work.
-pub data NewRoster { written: Written, moved: List<Size>, received: List<Move> }
+// `received` has the hours that stand-ins work.
+pub data NewRoster { written: Written, totals: List<HandoverTotal>, received: List<Move> }
 
 // The plan has a decision that can't be carried out.
 pub data BadDecision { message: Text }
@@ -32,7 +31,7 @@ pub fn write_new(plan: Plan) -> NewRoster {
   // The old reader sees each duty just as it was placed and handed over. That's checked on every
   // call.
   claim if succeeds {
-    Staffing { entries: result.written.entries, moved: result.moved, received: result.received }
+    Staffing { entries: result.written.entries, totals: result.totals, received: result.received }
       == hand_over(placed_entries(plan), plan.handovers, plan.period, plan.ranks)
   }
 
@@ -61,7 +60,7 @@ pub fn write_new(plan: Plan) -> NewRoster {
     fail Misread { reason: "it sees other hours than the new writer wrote" }
   }
 
-  NewRoster { written, moved: staffing.moved, received: staffing.received }
+  NewRoster { written, totals: staffing.totals, received: staffing.received }
 }
 
 pub spec fn holds_placed_hours(entries: [Entry], plan: Plan) -> Bool {
