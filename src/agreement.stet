@@ -1,6 +1,9 @@
 // Judges whether two clients have agreed to share their assistant for as long as a clash lasts.
-import ./clashes { Compared }
-import ./spans { Span, covers }
+import ./spans { Span }
+
+// One side of a clash: a duty's hours in the new roster, the longest clash that its client allows,
+// and the slots that came to it through handovers.
+pub data Party { coverage: [Bool], max_overlap: Size, received: Set<Size> }
 
 // Whether a clash is agreed, or else why it isn't.
 pub type Verdict = agreed | too_long | stand_in | at_edge
@@ -34,35 +37,40 @@ spec fn overlap_may_exceed(one: [Bool], other: [Bool], slot: Int, allowed: Int) 
   }
 }
 
-fn overlap_at(one: Compared, other: Compared, slot: Int) -> Bool {
-  one.by_new.get(slot) == true and other.by_new.get(slot) == true
+fn overlap_at(one: Party, other: Party, slot: Int) -> Bool {
+  one.coverage.get(slot) == true and other.coverage.get(slot) == true
 }
 
 // True if any of the slot's stretch came to either duty through a handover.
-pub spec fn is_partly_received(one: Compared, other: Compared, slot: Int) -> Bool {
+spec fn is_partly_received(one: Party, other: Party, slot: Int) -> Bool {
   any at: Size {
-    in_one_stretch(one.by_new, other.by_new, slot, at)
+    in_one_stretch(one.coverage, other.coverage, slot, at)
       and (one.received.has(at) or other.received.has(at))
   }
 }
 
-pub spec fn verdict_at(one: Compared, other: Compared, slot: Int) -> Verdict? {
+pub spec fn verdict_at(one: Party, other: Party, slot: Int) -> Verdict? {
   allowed = min(one.max_overlap, other.max_overlap)
   if not overlap_at(one, other, slot) { return none }
-  if overlap_exceeds(one.by_new, other.by_new, slot, allowed) { return :too_long }
+  if overlap_exceeds(one.coverage, other.coverage, slot, allowed) { return :too_long }
   if is_partly_received(one, other, slot) { return :stand_in }
-  if reaches_edge(one.by_new, other.by_new, slot) { return :at_edge }
+  if reaches_edge(one.coverage, other.coverage, slot) { return :at_edge }
   :agreed
 }
 
 // Judges the whole unbroken stretch that this slot is in. Returns none unless the new roster has
 // both duties there.
-pub fn judge(one: Compared, other: Compared, slot: Size) -> Verdict? {
+pub fn judge(one: Party, other: Party, slot: Size) -> Verdict? {
   claim result == verdict_at(one, other, slot)
 
   // Whatever the rosters before and after this one hold, an agreed clash isn't too long.
   claim if result == :agreed {
-    not overlap_may_exceed(one.by_new, other.by_new, slot, min(one.max_overlap, other.max_overlap))
+    not overlap_may_exceed(
+      one.coverage,
+      other.coverage,
+      slot,
+      min(one.max_overlap, other.max_overlap),
+    )
   }
 
   if not overlap_at(one, other, slot) { return none }
@@ -72,11 +80,11 @@ pub fn judge(one: Compared, other: Compared, slot: Size) -> Verdict? {
   var start: Int = slot, end = slot + 1
   while end - start <= allowed and overlap_at(one, other, start - 1) { start -= 1 }
   while end - start <= allowed and overlap_at(one, other, end) { end += 1 }
-  prove overlap_throughout(one.by_new, other.by_new, start, end)
+  prove overlap_throughout(one.coverage, other.coverage, start, end)
   if end - start > allowed { return :too_long }
 
   prove every at: Int {
-    in_one_stretch(one.by_new, other.by_new, slot, at) == (start <= at < end)
+    in_one_stretch(one.coverage, other.coverage, slot, at) == (start <= at < end)
   }
 
   for at in start..end {
@@ -88,14 +96,8 @@ pub fn judge(one: Compared, other: Compared, slot: Size) -> Verdict? {
   }
 
   // It may go on in the roster before or after this one.
-  if start == 0 or end == one.by_new.size { return :at_edge }
+  if start == 0 or end == one.coverage.size { return :at_edge }
   :agreed
-}
-
-pub spec fn are_overlaps(one: Compared, other: Compared, times: [Span]) -> Bool {
-  (every span in times { span.has(span.start) }) and every slot: Int {
-    if covers(times, slot) { overlap_at(one, other, slot) }
-  }
 }
 
 // Any two slots of one unbroken stretch get the same verdict.
@@ -116,17 +118,17 @@ proof fn judged_alike(one: [Bool], other: [Bool], earlier: Size, later: Size, al
 }
 
 // So a span can be judged by its first slot.
-pub proof fn starts_stand_for_spans(one: Compared, other: Compared, times: [Span]) {
-  require are_overlaps(one, other, times)
+pub proof fn start_stands_for_span(one: Party, other: Party, span: Span) {
+  require every slot: Int {
+    if span.has(slot) { overlap_at(one, other, slot) }
+  }
 
   spec allowed = min(one.max_overlap, other.max_overlap)
-  claim every span in times {
-    every slot: Size {
-      if span.has(slot) {
-        verdict_at(one, other, span.start) == verdict_at(one, other, slot)
-      }
+  claim every slot: Size {
+    if span.has(slot) {
+      verdict_at(one, other, span.start) == verdict_at(one, other, slot)
     }
   } by {
-    judged_alike(one.by_new, other.by_new, span.start, slot, allowed)
+    judged_alike(one.coverage, other.coverage, span.start, slot, allowed)
   }
 }

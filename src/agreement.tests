@@ -1,18 +1,14 @@
-// Each # is a quarter hour of work in the new roster. The old one has work in all of them.
-fn duty(client: Str, by_new: Str, max_overlap: Size) -> Compared {
-  Compared {
-    assistant: "Maria",
-    client,
-    by_new: by_new.bytes.map(mark => mark == '#'),
-    by_old: List.filled(by_new.size, true),
-    max_overlap,
-  }
+// Each # is a quarter hour of work.
+fn hours(marks: Str) -> List<Bool> { marks.bytes.map(mark => mark == '#') }
+
+fn party(coverage: [Bool], max_overlap: Size) -> Party {
+  Party { coverage, max_overlap, received: Set() }
 }
 
 // Returns a letter for each slot's verdict.
-fn verdicts(one: Compared, other: Compared) -> Text {
+fn verdicts(one: Party, other: Party) -> Text {
   var letters = ""
-  for slot in 0..one.by_new.size {
+  for slot in 0..one.coverage.size {
     letters.add(match judge(one, other, slot) {
       none => "."
       some(:agreed) => "a"
@@ -34,9 +30,8 @@ test "each stretch is judged whole and alone, by the smaller max_overlap" {
     (3, 3, "ee.aaa.a.ee"),
   )
 
-  acme = duty("Acme", "##.#####.##", of_acme)
-  brill = duty("Brill", "######.####", of_brill)
-  expect verdicts(acme, brill) == expected
+  (acme, brill) = (hours("##.#####.##"), hours("######.####"))
+  expect verdicts(party(acme, of_acme), party(brill, of_brill)) == expected
 }
 
 test "a short stretch is a stand-in's if any of it was received, even at the edge" {
@@ -48,7 +43,8 @@ test "a short stretch is a stand-in's if any of it was received, even at the edg
     (8, "ee.lll.ss.ee"),
   )
 
-  var duties = [duty("Acme", "##.######.##", 2), duty("Brill", "######.#####", 2)]
-  duties[each(0, 1)].received.add(slot)
-  expect verdicts(duties[0], duties[1]) == expected
+  (acme, brill) = (hours("##.######.##"), hours("######.#####"))
+  var parties = [party(acme, 2), party(brill, 2)]
+  parties[each(0, 1)].received.add(slot)
+  expect verdicts(parties[0], parties[1]) == expected
 }

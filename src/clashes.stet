@@ -2,16 +2,8 @@
 import ./placement { Coverage }
 import ./spans { Span, covers }
 
-// One duty's hours in each writer's roster, and the longest clash that its client allows.
-// `received` has the new roster's slots that came from handovers.
-pub data Compared {
-  assistant: Text,
-  client: Text,
-  by_new: Coverage,
-  by_old: Coverage,
-  max_overlap: Size = 0,
-  received: Set<Size> = Set(),
-}
+// One duty's hours in each writer's roster.
+pub data Compared { assistant: Text, client: Text, by_new: Coverage, by_old: Coverage }
 
 pub type Status = created | existing | cleared
 

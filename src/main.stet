@@ -9,12 +9,13 @@ import system
 import unix { FileInfo }
 import ./bad_input { BadInput }
 import ./clock_file { read_clocks }
-import ./flags { find_flags }
 import ./links { leads_out, may_hold_input }
 import ./plan { Plan }
 import ./plan_file { read_plan }
 import ./report { report }
-import ./review { Review, has_edge_clash, has_long_clash, has_stand_in_clash, has_work_on_leave }
+import ./review {
+  Review, has_edge_clash, has_long_clash, has_stand_in_clash, has_undecided_time, has_work_on_leave,
+}
 import ./writers { BadDecision, BadHandover, Misread, Written }
 
 // Turns clients' local hours into a roster of Manila weeks.
@@ -132,11 +133,7 @@ fn run(options: Options) -> u8 {
 
   // Nor does it if a flagged time is undecided.
   claim if succeeds and result == 0 {
-    any load_plan(_) returned plan {
-      every duty in plan.duties {
-        every flag in find_flags(duty, plan.period) { flag.decision is not none }
-      }
-    }
+    any load_plan(_) returned plan { not has_undecided_time(plan) }
   }
 
   // Nor does it if its roster has someone at work on their leave.

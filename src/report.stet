@@ -1,30 +1,30 @@
 // Writes a review for a person to read.
 import ./agreement { Verdict }
-import ./clashes { Clash, Compared }
+import ./clashes { Compared }
 import ./duty { Anomaly, Choice }
 import ./flags { Flag }
 import ./handover { Handover, HandoverTotal }
 import ./period { Period }
 import ./placement { Coverage }
 import ./quarters { LocalTime, day_of, hours_text, local_text, per_day }
-import ./review { Review }
+import ./review { JudgedClash, Review }
 import ./spans { Span, covers }
 
 pub fn report(review: Review) -> Text {
   // Every flag is in the report, whatever was decided about it.
-  claim every at, duty in review.duties {
-    every notice in notices(review.flags[at]) { result.contains(notice_line(duty, notice)) }
+  claim every duty in review.duties {
+    every notice in notices(duty.flags) { result.contains(notice_line(duty.hours, notice)) }
   }
 
   // So is every stretch of every clash in the new roster.
   claim every clash in review.created + review.existing {
-    every span in clash.spans { result.contains(clash_line(review, clash, span)) }
+    result.contains(clash_line(review, clash))
   }
 
   // So is every stretch of work on leave.
   claim if review.has_leave {
-    every at, duty in review.duties {
-      every span in review.on_leave[at] { result.contains(leave_line(review.period, duty, span)) }
+    every duty in review.duties {
+      every span in duty.on_leave { result.contains(leave_line(review.period, duty.hours, span)) }
     }
   }
 
@@ -46,7 +46,7 @@ pub fn report(review: Review) -> Text {
     section("Clashes only in the old roster", clash_lines(review, review.cleared)),
     section(
       "Hours that differ from the old roster",
-      review.duties.flat_map(duty => difference_lines(review.period, duty)),
+      review.duties.flat_map(duty => difference_lines(review.period, duty.hours)),
     ),
   ])
 
@@ -123,16 +123,16 @@ pub fn notice_line(duty: Compared, notice: Notice) -> Text {
 }
 
 fn flag_lines(review: Review, is_decided: Bool) -> List<Text> {
-  claim every at, duty in review.duties {
-    every notice in notices(review.flags[at]) {
-      if (notice.decision is not none) == is_decided { result.has(notice_line(duty, notice)) }
+  claim every duty in review.duties {
+    every notice in notices(duty.flags) {
+      if (notice.decision is not none) == is_decided { result.has(notice_line(duty.hours, notice)) }
     }
   }
 
   var lines = List<Text>()
-  for at, duty in review.duties {
-    for notice in notices(review.flags[at]) {
-      if (notice.decision is not none) == is_decided { lines.push(notice_line(duty, notice)) }
+  for duty in review.duties {
+    for notice in notices(duty.flags) {
+      if (notice.decision is not none) == is_decided { lines.push(notice_line(duty.hours, notice)) }
     }
   }
 
@@ -155,24 +155,24 @@ pub fn leave_line(period: Period, duty: Compared, span: Span) -> Text {
 }
 
 fn leave_lines(review: Review) -> List<Text> {
-  claim every at, duty in review.duties {
-    every span in review.on_leave[at] { result.has(leave_line(review.period, duty, span)) }
+  claim every duty in review.duties {
+    every span in duty.on_leave { result.has(leave_line(review.period, duty.hours, span)) }
   }
 
   var lines = List<Text>()
-  for at, duty in review.duties {
-    for span in review.on_leave[at] { lines.push(leave_line(review.period, duty, span)) }
+  for duty in review.duties {
+    for span in duty.on_leave { lines.push(leave_line(review.period, duty.hours, span)) }
   }
 
   lines
 }
 
-pub fn clash_line(review: Review, clash: Clash, span: Span) -> Text {
-  claim result.ends_with(" (agreed)") == (review.verdict(clash, span) == :agreed)
+pub fn clash_line(review: Review, clash: JudgedClash) -> Text {
+  claim result.ends_with(" (agreed)") == (clash.verdict == :agreed)
 
-  (one, other) = (review.duties[clash.first], review.duties[clash.second])
-  time = span_text(review.period.manila_start(), span)
-  mark = mark_of(review.verdict(clash, span))
+  (one, other) = (review.duties[clash.first].hours, review.duties[clash.second].hours)
+  time = span_text(review.period.manila_start(), clash.span)
+  mark = mark_of(clash.verdict)
   line = "{one.assistant} for {one.client} and {other.client}: {time}{mark}"
 
   // The marks differ in their last letters.
@@ -187,12 +187,10 @@ table mark_of(verdict: Verdict?) -> Str {
   some(:too_long) or none => ""
 }
 
-fn clash_lines(review: Review, found: [Clash]) -> List<Text> {
-  claim every clash in found {
-    every span in clash.spans { result.has(clash_line(review, clash, span)) }
-  }
+fn clash_lines(review: Review, judged: [JudgedClash]) -> List<Text> {
+  claim every clash in judged { result.has(clash_line(review, clash)) }
 
-  found.flat_map(clash => clash.spans.map(span => clash_line(review, clash, span)))
+  judged.map(clash => clash_line(review, clash))
 }
 
 // Lists what the new roster adds and removes, in order, below the duty's total in each roster.

@@ -2,10 +2,10 @@
 part review_specs
 
 import ./agreement {
-  Verdict, are_overlaps, in_one_stretch, judge, overlap_exceeds, reaches_edge,
-  starts_stand_for_spans, verdict_at,
+  Party, Verdict, in_one_stretch, judge, overlap_exceeds, reaches_edge, start_stands_for_span,
+  verdict_at,
 }
-import ./clashes { Clash, Compared, find_clashes, is_listed, share_assistant }
+import ./clashes { Compared, Status, clashes_at, find_clashes, is_listed, share_assistant }
 import ./flags { Flag, find_flags }
 import ./handover { HandoverTotal, Move }
 import ./leave { work_on_leave, works_on_leave }
@@ -15,32 +15,23 @@ import ./roster { Entry }
 import ./spans { Span, covers }
 import ./writers { NewRoster, Written }
 
-// `duties`, `flags` and `on_leave` have an item for each of the new roster's duties.
+// A clash is `created` if only the new roster has it, `existing` if both do, and `cleared` if only
+// the old one does. `has_leave` is true if the plan lists any leave, even in other weeks.
 pub data Review {
   period: Period,
-  duties: List<Compared>,
-  flags: List<List<Flag>>,
+  duties: List<DutyReview>,
   handovers: List<HandoverTotal>,
   has_leave: Bool,
-  on_leave: List<List<Span>>,
-  created: List<Clash>,
-  existing: List<Clash>,
-  cleared: List<Clash>,
-  are_clashes_agreed: Bool,
+  created: List<JudgedClash>,
+  existing: List<JudgedClash>,
+  cleared: List<JudgedClash>,
 }
 
-pub spec fn is_double_booked(entries: [Entry], first: Int, second: Int, slot: Int) -> Bool {
-  0 <= first < second < entries.size
-    and entries[first].assistant == entries[second].assistant
-    and entries[first].coverage.get(slot) == true
-    and entries[second].coverage.get(slot) == true
-}
+pub data DutyReview { hours: Compared, flags: List<Flag>, on_leave: List<Span> }
 
-pub spec fn has_work_on_leave(entries: [Entry], plan: Plan) -> Bool {
-  any entry in entries {
-    any slot: Int { works_on_leave(entry, plan.leave, plan.period, slot) }
-  }
-}
+// One span of a clash, which gets one line in the report. `first` and `second` are positions in the
+// review's duties. It has no verdict if only the old roster has it.
+pub data JudgedClash { first: Size, second: Size, span: Span, verdict: Verdict? }
 
 // Both rosters begin with the plan's duties. Any more in the new one were made for stand-ins, so
 // they have no flags, and no hours in the old one.
@@ -54,24 +45,40 @@ pub fn Review.of(plan: Plan, new_roster: NewRoster, old_roster: Written) -> Revi
   spec by_old = old_roster.entries
   spec received = new_roster.received
 
+  // **The rule for all clear.** These five things need attention, and nothing else does.
+  claim result.is_all_clear()
+    == not (has_long_clash(by_new, plan)
+      or has_edge_clash(by_new)
+      or has_stand_in_clash(by_new, received)
+      or has_work_on_leave(by_new, plan)
+      or has_undecided_time(plan))
+
+  // The first three are the reasons why a clash isn't agreed, so it follows that the report's marks
+  // always show which clashes need attention.
+  claim result.is_all_clear()
+    == (are_agreed(result.created)
+      and are_agreed(result.existing)
+      and not has_work_on_leave(by_new, plan)
+      and not has_undecided_time(plan))
+
   // Whatever the old roster says, nobody is double-booked in the new one without being listed.
   claim every first: Int, second: Int, slot: Int {
     if is_double_booked(by_new, first, second, slot) {
-      is_listed(result.created, first, second, slot)
-        or is_listed(result.existing, first, second, slot)
+      has_clash(result.created, first, second, slot)
+        or has_clash(result.existing, first, second, slot)
     }
   }
 
   // A clash is called new if the new roster has it and the old one doesn't, and only then.
   claim every first: Int, second: Int, slot: Int {
-    if is_listed(result.created, first, second, slot) {
+    if has_clash(result.created, first, second, slot) {
       is_double_booked(by_new, first, second, slot)
         and not is_double_booked(by_old, first, second, slot)
     }
   }
 
   claim every first: Int, second: Int, slot: Int {
-    if is_listed(result.existing, first, second, slot) {
+    if has_clash(result.existing, first, second, slot) {
       is_double_booked(by_new, first, second, slot)
         and by_old[first].coverage[slot]
         and by_old[second].coverage[slot]
@@ -80,121 +87,93 @@ pub fn Review.of(plan: Plan, new_roster: NewRoster, old_roster: Written) -> Revi
 
   // A clash that's said to be gone isn't in the new roster.
   claim every first: Int, second: Int, slot: Int {
-    if is_listed(result.cleared, first, second, slot) {
+    if has_clash(result.cleared, first, second, slot) {
       not is_double_booked(by_new, first, second, slot)
     }
   }
 
-  // A line gets the verdict that's due to each of its slots, and none if it's only in the old
+  // A span gets the verdict that's due to each of its slots, and none if it's only in the old
   // roster.
   claim every clash in result.created + result.existing {
-    result.marks_rightly(clash, by_new, plan, received)
+    clash.is_judged_rightly(by_new, plan, received)
   }
 
-  claim every clash in result.cleared {
-    every span in clash.spans { result.verdict(clash, span) is none }
-  }
+  claim every clash in result.cleared { clash.verdict is none }
 
-  claim if has_long_clash(by_new, plan) { not result.is_all_clear() }
-  claim if has_edge_clash(by_new) { not result.is_all_clear() }
-  claim if has_stand_in_clash(by_new, received) { not result.is_all_clear() }
-
-  // All work on leave is listed, whether it's the assistant's own or received, and no other work.
-  claim result.on_leave.size == by_new.size and every at, entry in by_new {
-    every slot: Int {
-      covers(result.on_leave[at], slot) == works_on_leave(entry, plan.leave, plan.period, slot)
-    }
-  }
-
-  claim if has_work_on_leave(by_new, plan) { result.has_leave and not result.is_all_clear() }
-
-  // Nothing needs attention just when the report shows nothing that does.
-  claim result.is_all_clear()
-    == (are_all_lines_agreed(result.duties, result.created)
-      and are_all_lines_agreed(result.duties, result.existing)
-      and not has_work_on_leave(by_new, plan)
-      and every duty in plan.duties {
-        every flag in find_flags(duty, plan.period) { flag.decision is not none }
-      })
-
-  // It only needs attention if a clash is too long, at the edge or a stand-in's, someone works on
-  // leave, or a flagged time is undecided.
-  claim if not result.is_all_clear() {
-    has_long_clash(by_new, plan)
-      or has_edge_clash(by_new)
-      or has_stand_in_clash(by_new, received)
-      or has_work_on_leave(by_new, plan)
-      or any duty in plan.duties {
-        any flag in find_flags(duty, plan.period) { flag.decision is none }
-      }
-  }
-
-  // The report takes its names and dates from these, and only shows the flags of these duties.
+  // The report takes its names and dates from these.
   claim result.period == plan.period and result.duties.size == by_new.size
   claim every at, duty in result.duties {
-    duty.assistant == by_new[at].assistant and duty.client == by_new[at].client
+    duty.hours.assistant == by_new[at].assistant and duty.hours.client == by_new[at].client
   }
 
-  claim result.flags.size == by_new.size
-  claim every at, duty in plan.duties { result.flags[at] == find_flags(duty, plan.period) }
-  claim every at in plan.duties.size..by_new.size { result.flags[at].is_empty() }
+  // Each booked duty has its own flags, and a duty that was made for a stand-in has none.
+  claim every at, duty in plan.duties { result.duties[at].flags == find_flags(duty, plan.period) }
+  claim every at in plan.duties.size..by_new.size { result.duties[at].flags.is_empty() }
 
-  slots = plan.period.slots()
+  // All work on leave is listed, whether it's the assistant's own or received, and no other work.
+  claim every at, entry in by_new {
+    every slot: Int {
+      covers(result.duties[at].on_leave, slot)
+        == works_on_leave(entry, plan.leave, plan.period, slot)
+    }
+  }
+
+  claim if has_work_on_leave(by_new, plan) { result.has_leave }
+
   entries = new_roster.written.entries
-  duties = compare(plan, entries, old_roster.entries, new_roster.received)
-  flags = List.filled_by(entries.size, at => {
-    if plan.duties.get(at) is some(duty) { find_flags(duty, plan.period) } else { List<Flag>() }
-  })
+  slots = plan.period.slots()
+  compared = compare(entries, old_roster.entries, slots)
+  parties = parties_of(entries, plan, new_roster.received)
+  created = judged_clashes(compared, parties, slots, :created)
+  existing = judged_clashes(compared, parties, slots, :existing)
+  cleared = judged_clashes(compared, parties, slots, :cleared)
 
-  created = find_clashes(duties, slots, :created)
-  existing = find_clashes(duties, slots, :existing)
+  prove every clash in cleared {
+    has_clash(cleared, clash.first, clash.second, clash.span.start)
+  }
 
-  review = Review {
+  proof judged_rightly(created, parties, by_new, plan, received)
+  proof judged_rightly(existing, parties, by_new, plan, received)
+  proof agreed_unless_amiss(created, existing, by_new, plan, received)
+
+  Review {
     period: plan.period,
-    duties,
-    flags,
+    duties: review_duties(compared, entries, plan),
     handovers: new_roster.totals,
     has_leave: not plan.leave.is_empty(),
-    on_leave: entries.map(entry => work_on_leave(entry, plan.leave, plan.period)),
     created,
     existing,
-    cleared: find_clashes(duties, slots, :cleared),
-    are_clashes_agreed: are_agreed(duties, created) and are_agreed(duties, existing),
+    cleared,
   }
-
-  prove every clash in review.created + review.existing {
-    review.marks_rightly(clash, by_new, plan, received)
-  } by {
-    marked_rightly(review, clash, by_new, plan, received)
-  }
-
-  proof agreed_unless_amiss(review, by_new, plan, received)
-
-  review
 }
 
-fn compare(plan: Plan, by_new: [Entry], by_old: [Entry], received: [Move]) -> List<Compared> {
-  claim result.size == by_new.size and every at, duty in result {
-    every slot: Size {
-      duty.received.has(slot) == is_received(by_new[at], received, slot)
-    }
-  }
+pub fn Review.is_all_clear(self) -> Bool {
+  @created.all(clash => clash.verdict == :agreed)
+    and @existing.all(clash => clash.verdict == :agreed)
+    and @duties.all(duty => duty.is_all_clear())
+}
+
+fn DutyReview.is_all_clear(self) -> Bool {
+  @on_leave.is_empty() and @flags.all(flag => flag.decision is not none)
+}
+
+fn compare(by_new: [Entry], by_old: [Entry], slots: Size) -> List<Compared> {
+  List.filled_by(by_new.size, at => Compared {
+    assistant: by_new[at].assistant,
+    client: by_new[at].client,
+    by_new: by_new[at].coverage,
+    by_old: if at < by_old.size { by_old[at].coverage } else { List.filled(slots, false) },
+  })
+}
+
+fn parties_of(entries: [Entry], plan: Plan, received: [Move]) -> List<Party> {
+  claim are_parties_of(result, entries, plan, received)
 
   moves_to = received.group_by(move => (move.stand_in, move.client))
-  List.filled_by(by_new.size, at => {
-    Entry { assistant, client, coverage } = by_new[at]
-    Compared {
-      assistant,
-      client,
-      by_new: coverage,
-      by_old: if at < by_old.size {
-        by_old[at].coverage
-      } else {
-        List.filled(plan.period.slots(), false)
-      },
-      max_overlap: plan.max_overlap(client),
-      received: slots_of(moves_to.get((assistant, client)) else []),
-    }
+  List.filled_by(entries.size, at => Party {
+    coverage: entries[at].coverage,
+    max_overlap: plan.max_overlap(entries[at].client),
+    received: slots_of(moves_to.get((entries[at].assistant, entries[at].client)) else []),
   })
 }
 
@@ -206,42 +185,58 @@ fn slots_of(moves: [Move]) -> Set<Size> {
   Set.of(moves.flat_map(move => move.slots))
 }
 
-fn are_agreed(duties: [Compared], found: [Clash]) -> Bool {
-  proved require every clash in found {
-    share_assistant(duties, clash.first, clash.second)
-      and are_overlaps(duties[clash.first], duties[clash.second], clash.spans)
+fn judged_clashes(
+  duties: [Compared],
+  parties: [Party],
+  slots: Size,
+  status: Status,
+) -> List<JudgedClash> {
+  proved require parties.size == duties.size
+
+  claim every clash in result { clash.is_judged_by_start(parties) }
+  claim every first: Int, second: Int, slot: Int {
+    has_clash(result, first, second, slot)
+      == (share_assistant(duties, first, second)
+        and clashes_at(duties[first], duties[second], slot, status))
   }
 
-  claim result == are_all_slots_agreed(duties, found)
-  claim result == are_all_lines_agreed(duties, found)
-
-  prove every clash in found {
-    every span in clash.spans {
-      every slot: Size {
-        if span.has(slot) {
-          verdict_at(duties[clash.first], duties[clash.second], span.start)
-            == verdict_at(duties[clash.first], duties[clash.second], slot)
-        }
-      }
-    }
-  } by {
-    starts_stand_for_spans(duties[clash.first], duties[clash.second], clash.spans)
-  }
-
-  found.all(clash => clash.spans.all(span => {
-    judge(duties[clash.first], duties[clash.second], span.start) == :agreed
+  found = find_clashes(duties, slots, status)
+  judged = found.flat_map(clash => clash.spans.map(span => JudgedClash {
+    first: clash.first,
+    second: clash.second,
+    span,
+    verdict: judge(parties[clash.first], parties[clash.second], span.start),
   }))
+
+  prove every first: Int, second: Int, slot: Int {
+    has_clash(judged, first, second, slot) == is_listed(found, first, second, slot)
+  }
+
+  judged
 }
 
-// A span that only the old roster has gets no verdict.
-pub fn Review.verdict(self, clash: Clash, span: Span) -> Verdict? {
-  claim result == verdict_at(@duties[clash.first], @duties[clash.second], span.start)
+fn review_duties(take compared: List<Compared>, entries: [Entry], plan: Plan) -> List<DutyReview> {
+  proved require compared.size == entries.size, entries.size >= plan.duties.size
+  proved require every entry in entries { entry.coverage.size == plan.period.slots() }
 
-  judge(@duties[clash.first], @duties[clash.second], span.start)
-}
+  claim result.size == entries.size and every at, duty in result {
+    duty.hours == (old compared)[at]
+      and duty.on_leave == work_on_leave(entries[at], plan.leave, plan.period)
+      and if at < plan.duties.size {
+        duty.flags == find_flags(plan.duties[at], plan.period)
+      } else {
+        duty.flags.is_empty()
+      }
+  }
 
-pub fn Review.is_all_clear(self) -> Bool {
-  @are_clashes_agreed
-    and @on_leave.all(of_duty => of_duty.is_empty())
-    and @flags.all(of_duty => of_duty.all(flag => flag.decision is not none))
+  var duties = List<DutyReview>()
+  for at, hours in take compared {
+    duties.push(DutyReview {
+      hours,
+      flags: if plan.duties.get(at) is some(duty) { find_flags(duty, plan.period) } else { [] },
+      on_leave: work_on_leave(entries[at], plan.leave, plan.period),
+    })
+  }
+
+  duties
 }

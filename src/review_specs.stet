@@ -1,8 +1,15 @@
-// The terms that the claims about agreed clashes use. None of this is built.
+// The terms and lemmas that the claims about a review use. None of this is built.
 part of review
 
+spec fn is_double_booked(entries: [Entry], first: Int, second: Int, slot: Int) -> Bool {
+  0 <= first < second < entries.size
+    and entries[first].assistant == entries[second].assistant
+    and entries[first].coverage.get(slot) == true
+    and entries[second].coverage.get(slot) == true
+}
+
 // True if the slot is in a clash that's longer than one of its clients allows.
-pub spec fn is_too_long(entries: [Entry], plan: Plan, first: Int, second: Int, slot: Int) -> Bool {
+spec fn is_too_long(entries: [Entry], plan: Plan, first: Int, second: Int, slot: Int) -> Bool {
   if not is_double_booked(entries, first, second, slot) { return false }
   (one, other) = (entries[first], entries[second])
   allowed = min(plan.max_overlap(one.client), plan.max_overlap(other.client))
@@ -23,6 +30,12 @@ pub spec fn has_edge_clash(entries: [Entry]) -> Bool {
   any first: Int, second: Int, slot: Int { is_at_edge(entries, first, second, slot) }
 }
 
+spec fn is_received(entry: Entry, received: [Move], slot: Size) -> Bool {
+  any move in received {
+    move.stand_in == entry.assistant and move.client == entry.client and move.slots.has(slot)
+  }
+}
+
 // True if two entries clash in a slot that either of them got through a handover.
 spec fn clashes_as_stand_in(
   entries: [Entry],
@@ -31,11 +44,9 @@ spec fn clashes_as_stand_in(
   second: Int,
   slot: Size,
 ) -> Bool {
-  is_double_booked(entries, first, second, slot) and any move in received {
-    move.stand_in == entries[first].assistant
-      and (move.client == entries[first].client or move.client == entries[second].client)
-      and move.slots.has(slot)
-  }
+  is_double_booked(entries, first, second, slot)
+    and (is_received(entries[first], received, slot)
+      or is_received(entries[second], received, slot))
 }
 
 pub spec fn has_stand_in_clash(entries: [Entry], received: [Move]) -> Bool {
@@ -44,6 +55,21 @@ pub spec fn has_stand_in_clash(entries: [Entry], received: [Move]) -> Bool {
   }
 }
 
+pub spec fn has_work_on_leave(entries: [Entry], plan: Plan) -> Bool {
+  any entry in entries {
+    any slot: Int { works_on_leave(entry, plan.leave, plan.period, slot) }
+  }
+}
+
+pub spec fn has_undecided_time(plan: Plan) -> Bool {
+  any duty in plan.duties {
+    any flag in find_flags(duty, plan.period) { flag.decision is none }
+  }
+}
+
+// The verdict that README.md gives, in terms of the roster, the plan and the handovers' moves.
+// agreement.stet has only two parties to go by, so its `verdict_at` would be wrong along with them
+// if one got another client's max_overlap or another duty's moves. This one wouldn't.
 spec fn verdict_due(
   entries: [Entry],
   plan: Plan,
@@ -63,100 +89,112 @@ spec fn verdict_due(
   :agreed
 }
 
-spec fn Review.marks_rightly(
+spec fn has_clash(judged: [JudgedClash], first: Int, second: Int, slot: Int) -> Bool {
+  any clash in judged {
+    clash.first == first and clash.second == second and clash.span.has(slot)
+  }
+}
+
+spec fn are_agreed(judged: [JudgedClash]) -> Bool {
+  every clash in judged { clash.verdict == :agreed }
+}
+
+spec fn JudgedClash.is_judged_rightly(
   self,
-  clash: Clash,
   entries: [Entry],
   plan: Plan,
   received: [Move],
 ) -> Bool {
-  every span in clash.spans {
-    every slot: Int {
-      if span.has(slot) {
-        @verdict(clash, span)
-          == verdict_due(entries, plan, received, clash.first, clash.second, slot)
-      }
+  @span.has(@span.start) and every slot: Int {
+    if @span.has(slot) {
+      @verdict == verdict_due(entries, plan, received, @first, @second, slot)
     }
   }
 }
 
-spec fn is_received(entry: Entry, received: [Move], slot: Size) -> Bool {
-  any move in received {
-    move.stand_in == entry.assistant and move.client == entry.client and move.slots.has(slot)
-  }
+spec fn JudgedClash.is_judged_by_start(self, parties: [Party]) -> Bool {
+  @first < @second < parties.size
+    and @span.has(@span.start)
+    and @verdict == verdict_at(parties[@first], parties[@second], @span.start)
 }
 
-spec fn are_of_entries(duties: [Compared], entries: [Entry], plan: Plan, received: [Move]) -> Bool {
-  duties.size == entries.size and every at, duty in duties {
-    duty.assistant == entries[at].assistant
-      and duty.by_new == entries[at].coverage
-      and duty.max_overlap == plan.max_overlap(entries[at].client)
+spec fn are_parties_of(parties: [Party], entries: [Entry], plan: Plan, received: [Move]) -> Bool {
+  parties.size == entries.size and every at, party in parties {
+    party.coverage == entries[at].coverage
+      and party.max_overlap == plan.max_overlap(entries[at].client)
       and every slot: Size {
-        duty.received.has(slot) == is_received(entries[at], received, slot)
+        party.received.has(slot) == is_received(entries[at], received, slot)
       }
   }
 }
 
-proof fn verdicts_are_due(duties: [Compared], entries: [Entry], plan: Plan, received: [Move]) {
-  require are_of_entries(duties, entries, plan, received)
+// With the right parties, `verdict_at` and `verdict_due` agree.
+proof fn verdicts_are_due(parties: [Party], entries: [Entry], plan: Plan, received: [Move]) {
+  require are_parties_of(parties, entries, plan, received)
 
   claim every first: Int, second: Int, slot: Int {
     if is_double_booked(entries, first, second, slot) {
-      verdict_at(duties[first], duties[second], slot)
+      verdict_at(parties[first], parties[second], slot)
         == verdict_due(entries, plan, received, first, second, slot)
     }
   }
 }
 
-proof fn marked_rightly(
-  review: Review,
-  clash: Clash,
+proof fn judged_rightly(
+  judged: [JudgedClash],
+  parties: [Party],
   entries: [Entry],
   plan: Plan,
   received: [Move],
 ) {
-  require are_of_entries(review.duties, entries, plan, received),
-    clash.first < clash.second < entries.size
-  require every span in clash.spans { span.has(span.start) }
-  require every slot: Int {
-    if covers(clash.spans, slot) { is_double_booked(entries, clash.first, clash.second, slot) }
+  require are_parties_of(parties, entries, plan, received)
+  require every clash in judged { clash.is_judged_by_start(parties) }
+  require every first: Int, second: Int, slot: Int {
+    if has_clash(judged, first, second, slot) { is_double_booked(entries, first, second, slot) }
   }
 
-  claim review.marks_rightly(clash, entries, plan, received)
-
-  verdicts_are_due(review.duties, entries, plan, received)
-  starts_stand_for_spans(review.duties[clash.first], review.duties[clash.second], clash.spans)
-}
-
-spec fn are_all_lines_agreed(duties: [Compared], found: [Clash]) -> Bool {
-  every clash in found {
-    every span in clash.spans {
-      verdict_at(duties[clash.first], duties[clash.second], span.start) == :agreed
+  claim every clash in judged { clash.is_judged_rightly(entries, plan, received) } by {
+    verdicts_are_due(parties, entries, plan, received)
+    prove every slot: Int {
+      if clash.span.has(slot) { has_clash(judged, clash.first, clash.second, slot) }
     }
+
+    start_stands_for_span(parties[clash.first], parties[clash.second], clash.span)
   }
 }
 
-spec fn are_all_slots_agreed(duties: [Compared], found: [Clash]) -> Bool {
-  every first: Int, second: Int, slot: Size {
-    if share_assistant(duties, first, second) and is_listed(found, first, second, slot) {
-      verdict_at(duties[first], duties[second], slot) == :agreed
-    }
-  }
-}
-
-proof fn agreed_unless_amiss(review: Review, entries: [Entry], plan: Plan, received: [Move]) {
-  require are_of_entries(review.duties, entries, plan, received)
+proof fn agreed_unless_amiss(
+  created: [JudgedClash],
+  existing: [JudgedClash],
+  entries: [Entry],
+  plan: Plan,
+  received: [Move],
+) {
+  require every clash in created { clash.is_judged_rightly(entries, plan, received) }
+  require every clash in existing { clash.is_judged_rightly(entries, plan, received) }
   require every first: Int, second: Int, slot: Int {
     is_double_booked(entries, first, second, slot)
-      == (is_listed(review.created, first, second, slot)
-        or is_listed(review.existing, first, second, slot))
+      == (has_clash(created, first, second, slot) or has_clash(existing, first, second, slot))
   }
 
-  claim (are_all_slots_agreed(review.duties, review.created)
-      and are_all_slots_agreed(review.duties, review.existing))
+  claim (are_agreed(created) and are_agreed(existing))
     == not (has_long_clash(entries, plan)
       or has_edge_clash(entries)
       or has_stand_in_clash(entries, received))
 
-  verdicts_are_due(review.duties, entries, plan, received)
+  spec is_agreement_due = every first: Int, second: Int, slot: Int {
+    if is_double_booked(entries, first, second, slot) {
+      verdict_due(entries, plan, received, first, second, slot) == :agreed
+    }
+  }
+
+  prove every clash in created {
+    has_clash(created, clash.first, clash.second, clash.span.start)
+  }
+
+  prove every clash in existing {
+    has_clash(existing, clash.first, clash.second, clash.span.start)
+  }
+
+  prove (are_agreed(created) and are_agreed(existing)) == is_agreement_due
 }
