@@ -4,7 +4,6 @@
 import file_details
 import io
 import system
-import ./bad_input { BadInput }
 
 // Systems take a longer chain than this for a loop.
 const max_links = 40
@@ -56,27 +55,4 @@ fn target_in(folder: Path, names: [Text]) -> Text? {
   }
 
   system.decode_file_name(target)
-}
-
-// A link outside the folder could lead back in, which the limits allow. That can only be of use if
-// the folder holds a JSON file that `parse` accepts, so this is false only if it surely has none.
-pub fn may_hold_input<T>(folder: Path, parse: fn([u8]) -> T fails BadInput) -> Bool {
-  {
-    opened = io.Folder.open_to_read(folder)
-    opened.walk(enter: _ => true).any(entry => {
-      if entry.stat.kind is :folder | :link or not may_be_json(opened.open(entry.name)) {
-        return false
-      }
-
-      _ = parse(opened.read(entry.name)) catch BadInput(_) { return false }
-      true
-    })
-  } catch io.Error(_) {
-    true
-  }
-}
-
-// This saves reading the whole of a large file. A byte-order mark begins with 0xef.
-fn may_be_json(file: io.File) -> Bool {
-  file.read_exact(0, 1) is some([first]) and (first == '{' or first == 0xef or first.is_space())
 }

@@ -3,20 +3,19 @@
 // Writes the Manila roster for a plan, beside the one that the old writer would have written, and
 // reports clashes, work on leave and times that need a decision.
 import cli
-import file_details
 import io
 import system
-import unix { FileInfo }
 import ./bad_input { BadInput }
 import ./clock_file { read_clocks }
-import ./links { leads_out, may_hold_input }
+import ./input_file { load }
+import ./output_folder { LinkedRoster, save_rosters }
 import ./plan { Plan }
 import ./plan_file { read_plan }
 import ./report { report }
 import ./review {
   Review, has_edge_clash, has_long_clash, has_stand_in_clash, has_undecided_time, has_work_on_leave,
 }
-import ./writers { BadDecision, BadHandover, Misread, Written }
+import ./writers { BadDecision, BadHandover, Misread }
 
 // Turns clients' local hours into a roster of Manila weeks.
 data Options {
@@ -27,91 +26,22 @@ data Options {
 
 Options is cli.Cli { plan as "PLAN", clocks as "CLOCKS", out as "OUT" }
 
-fn Options.old_path(self) -> Path { "{@out.path()}/old-roster.txt" }
-fn Options.new_path(self) -> Path { "{@out.path()}/roster.txt" }
-
 type Failure = bad_input(Text) | no_output(Text)
 
-fn refuse_linked_input(input: Path) -> never {
-  fail Failure.bad_input(
-    "{input.display()}: a link in the output folder leads out of it, "
-      + "so name the real file or choose another output folder"
-  )
-}
-
-fn load<T: Owned>(input: Path, out: Path, parse: fn([u8]) -> T fails BadInput) -> T {
-  if leads_out(input, out) and not may_hold_input(out, parse) { refuse_linked_input(input) }
-
-  // The limits list each input, so if they deny one and the system didn't, it's for such a link.
-  FileInfo.forget_causes()
-  source = io.read(input) catch e {
-    if e.reason is :denied and FileInfo.take_cause(:denied) is none { refuse_linked_input(input) }
-    fail e
-  }
-
-  parse(source) catch BadInput { message } {
-    fail Failure.bad_input("{input.display()}: {message}")
-  }
-}
-
 fn load_plan(options: Options) -> Plan {
-  clocks = load(options.clocks.path(), options.out.path(), source => read_clocks(source))
-  load(options.plan.path(), options.out.path(), source => read_plan(source, clocks))
-}
-
-fn refuse_to_overwrite_input(options: Options, output: Path) {
-  // Such a link can't be followed, and `refuse_link` reports it.
-  if leads_out(output, options.out.path()) { return }
-
-  if io.is_same_file(options.plan.path(), output)
-      or io.is_same_file(options.clocks.path(), output) {
-    fail Failure.bad_input("a roster would overwrite an input, so choose another OUT")
-  }
-}
-
-// A save follows a link, so the two rosters could end up in one file.
-fn refuse_link(output: Path) {
-  if file_details.metadata(output, follow: false)?.kind == :link {
-    fail Failure.no_output("{output.display()} is a symbolic link, so nothing was saved")
-  }
-}
-
-// The roster in use is replaced last, so a run that fails to save leaves it as it was.
-fn save_rosters(options: Options, new_roster: Written, old_roster: Written) {
-  claim never uses files except [files.read, io.make_folders, io.lock, io.save]
-
-  // If this returns, each roster's text is in its own file.
-  claim if succeeds {
-    io.save.calls.size == 2
-      and (any io.save(path, saved, _) returned _ {
-        path == options.old_path() and saved == old_roster.text.bytes
-      })
-      and last io.save(path, saved, _) returned _
-      and path == options.new_path()
-      and saved == new_roster.text.bytes
-  }
-
-  folder = options.out.path()
-  (old_path, new_path) = (options.old_path(), options.new_path())
-  refuse_to_overwrite_input(options, old_path)
-  refuse_to_overwrite_input(options, new_path)
-  refuse_link(old_path)
-  refuse_link(new_path)
-
-  // Runs take turns, or the folder could end up with a roster from each.
-  io.make_folders(folder)
-  _lock = io.lock("{folder}/")
-  io.save(old_path, old_roster.text)
-  io.save(new_path, new_roster.text)
+  out = options.out.path()
+  clocks = load(options.clocks.path(), out, source => read_clocks(source))
+  load(options.plan.path(), out, source => read_plan(source, clocks))
 }
 
 fn run(options: Options) -> u8 {
   // The only new roster that's saved is one that passed the old reader's check.
-  claim before save_rosters(_, saved, _) {
+  claim before save_rosters(_, saved, _, _) {
     any writers.write_new(_) returned roster { roster.written == saved }
   }
 
   claim never uses files except [files.read, save_rosters]
+  claim before save_rosters(folder, _, _, _) { folder == options.out.path() }
 
   // The command never exits with 0 if its roster has a clash that's longer than either client
   // allows.
@@ -146,7 +76,7 @@ fn run(options: Options) -> u8 {
   // Both writers work from the plan that was read, and the review is of what they wrote.
   claim before writers.write_new(given) { load_plan(_) returned given }
   claim before writers.write_old(given) { load_plan(_) returned given }
-  claim before save_rosters(_, _, saved) { writers.write_old(_) returned saved }
+  claim before save_rosters(_, _, saved, _) { writers.write_old(_) returned saved }
   claim before Review.of(given, by_new, by_old) {
     load_plan(_) returned given
       and writers.write_new(_) returned by_new
@@ -169,7 +99,13 @@ fn run(options: Options) -> u8 {
   // Wrong input saves nothing.
   claim if fails Failure.bad_input(_) { io.save never called }
 
-  plan = load_plan(options) catch io.Error(e) { fail Failure.bad_input("{e}") }
+  plan = load_plan(options) catch e {
+    fail match e {
+      BadInput { message } => Failure.bad_input(message)
+      io.Error(error) => Failure.bad_input("{error}")
+    }
+  }
+
   (new_roster, old_roster) = (writers.write_new(plan), writers.write_old(plan)) catch e {
     fail match e {
       BadDecision { message } => Failure.bad_input("{options.plan}: {message}")
@@ -179,8 +115,13 @@ fn run(options: Options) -> u8 {
   }
 
   review = Review.of(plan, new_roster, old_roster)
-  save_rosters(options, new_roster.written, old_roster) catch io.Error(e) {
-    fail Failure.no_output("{e}")
+  input_paths = [options.plan.path(), options.clocks.path()]
+  save_rosters(options.out.path(), new_roster.written, old_roster, input_paths) catch e {
+    fail match e {
+      BadInput { message } => Failure.bad_input(message)
+      LinkedRoster { message } => Failure.no_output(message)
+      io.Error(error) => Failure.no_output("{error}")
+    }
   }
 
   io.write_stdout(report(review)) catch e { fail Failure.no_output("the report was lost: {e}") }
