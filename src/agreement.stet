@@ -3,7 +3,7 @@ import ./spans { Span }
 
 // One side of a clash: a duty's hours in the new roster, the longest clash that its client allows,
 // and the slots that came to it through handovers.
-pub data Party { coverage: [Bool], max_overlap: Size, received: Set<Size> }
+pub data Party { worked: [Bool], max_overlap: Size, received: Set<Size> }
 
 // Whether a clash is agreed, or else why it isn't.
 pub type Verdict = agreed | too_long | stand_in | at_edge
@@ -38,13 +38,13 @@ spec fn overlap_may_exceed(one: [Bool], other: [Bool], slot: Int, allowed: Int) 
 }
 
 fn overlap_at(one: Party, other: Party, slot: Int) -> Bool {
-  one.coverage.get(slot) == true and other.coverage.get(slot) == true
+  one.worked.get(slot) == true and other.worked.get(slot) == true
 }
 
 // True if any of the slot's stretch came to either duty through a handover.
 spec fn is_partly_received(one: Party, other: Party, slot: Int) -> Bool {
   any at: Size {
-    in_one_stretch(one.coverage, other.coverage, slot, at)
+    in_one_stretch(one.worked, other.worked, slot, at)
       and (one.received.has(at) or other.received.has(at))
   }
 }
@@ -52,9 +52,9 @@ spec fn is_partly_received(one: Party, other: Party, slot: Int) -> Bool {
 pub spec fn verdict_at(one: Party, other: Party, slot: Int) -> Verdict? {
   allowed = min(one.max_overlap, other.max_overlap)
   if not overlap_at(one, other, slot) { return none }
-  if overlap_exceeds(one.coverage, other.coverage, slot, allowed) { return :too_long }
+  if overlap_exceeds(one.worked, other.worked, slot, allowed) { return :too_long }
   if is_partly_received(one, other, slot) { return :stand_in }
-  if reaches_edge(one.coverage, other.coverage, slot) { return :at_edge }
+  if reaches_edge(one.worked, other.worked, slot) { return :at_edge }
   :agreed
 }
 
@@ -65,12 +65,7 @@ pub fn judge(one: Party, other: Party, slot: Size) -> Verdict? {
 
   // Whatever the rosters before and after this one hold, an agreed clash isn't too long.
   claim if result == :agreed {
-    not overlap_may_exceed(
-      one.coverage,
-      other.coverage,
-      slot,
-      min(one.max_overlap, other.max_overlap),
-    )
+    not overlap_may_exceed(one.worked, other.worked, slot, min(one.max_overlap, other.max_overlap))
   }
 
   if not overlap_at(one, other, slot) { return none }
@@ -80,11 +75,11 @@ pub fn judge(one: Party, other: Party, slot: Size) -> Verdict? {
   var start: Int = slot, end = slot + 1
   while end - start <= allowed and overlap_at(one, other, start - 1) { start -= 1 }
   while end - start <= allowed and overlap_at(one, other, end) { end += 1 }
-  prove overlap_throughout(one.coverage, other.coverage, start, end)
+  prove overlap_throughout(one.worked, other.worked, start, end)
   if end - start > allowed { return :too_long }
 
   prove every at: Int {
-    in_one_stretch(one.coverage, other.coverage, slot, at) == (start <= at < end)
+    in_one_stretch(one.worked, other.worked, slot, at) == (start <= at < end)
   }
 
   for at in start..end {
@@ -96,7 +91,7 @@ pub fn judge(one: Party, other: Party, slot: Size) -> Verdict? {
   }
 
   // It may go on in the roster before or after this one.
-  if start == 0 or end == one.coverage.size { return :at_edge }
+  if start == 0 or end == one.worked.size { return :at_edge }
   :agreed
 }
 
@@ -129,6 +124,6 @@ pub proof fn start_stands_for_span(one: Party, other: Party, span: Span) {
       verdict_at(one, other, span.start) == verdict_at(one, other, slot)
     }
   } by {
-    judged_alike(one.coverage, other.coverage, span.start, slot, allowed)
+    judged_alike(one.worked, other.worked, span.start, slot, allowed)
   }
 }

@@ -1,14 +1,14 @@
 // Each # is a quarter hour of work.
 fn hours(marks: Str) -> List<Bool> { marks.bytes.map(mark => mark == '#') }
 
-fn party(coverage: [Bool], max_overlap: Size) -> Party {
-  Party { coverage, max_overlap, received: Set() }
+fn party(worked: [Bool], max_overlap: Size) -> Party {
+  Party { worked, max_overlap, received: Set() }
 }
 
 // Returns a letter for each slot's verdict.
 fn verdicts(one: Party, other: Party) -> Text {
   var letters = ""
-  for slot in 0..one.coverage.size {
+  for slot in 0..one.worked.size {
     letters.add(match judge(one, other, slot) {
       none => "."
       some(:agreed) => "a"

@@ -1,9 +1,9 @@
 // Finds where an assistant is booked by two clients at once, in either writer's roster.
-import ./placement { Coverage }
-import ./spans { Span, covers }
+import ./placement { WorkedSlots }
+import ./spans { Span, in_spans }
 
 // One duty's hours in each writer's roster.
-pub data Compared { assistant: Text, client: Text, by_new: Coverage, by_old: Coverage }
+pub data Compared { assistant: Text, client: Text, by_new: WorkedSlots, by_old: WorkedSlots }
 
 pub type Status = created | existing | cleared
 
@@ -33,7 +33,7 @@ pub spec fn clashes_at(one: Compared, other: Compared, slot: Int, status: Status
 
 pub spec fn is_listed(found: [Clash], first: Int, second: Int, slot: Int) -> Bool {
   any clash in found {
-    clash.first == first and clash.second == second and covers(clash.spans, slot)
+    clash.first == first and clash.second == second and in_spans(clash.spans, slot)
   }
 }
 
@@ -41,8 +41,11 @@ fn clash_spans(one: Compared, other: Compared, slots: Size, status: Status) -> L
   require one.by_new.size == slots, one.by_old.size == slots
   require other.by_new.size == slots, other.by_old.size == slots
 
-  claim every slot: Int { covers(result, slot) == clashes_at(one, other, slot, status) }
-  claim result.is_empty() or any slot in 0..slots { covers(result, slot) }
+  claim every slot: Int {
+    in_spans(result, slot) == clashes_at(one, other, slot, status)
+  }
+
+  claim result.is_empty() or any slot in 0..slots { in_spans(result, slot) }
   claim every span in result { span.has(span.start) }
 
   spans.runs(List.filled_by(slots, slot => {
@@ -85,13 +88,13 @@ pub fn find_clashes(duties: [Compared], slots: Size, status: Status) -> List<Cla
   // Nothing is listed that isn't a clash, or that has another status.
   claim every clash in result {
     share_assistant(duties, clash.first, clash.second) and every slot: Int {
-      covers(clash.spans, slot)
+      in_spans(clash.spans, slot)
         == clashes_at(duties[clash.first], duties[clash.second], slot, status)
     }
   }
 
   claim every clash in result {
-    any slot in 0..slots { covers(clash.spans, slot) }
+    any slot in 0..slots { in_spans(clash.spans, slot) }
   }
 
   claim every clash in result {

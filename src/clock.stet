@@ -5,7 +5,7 @@ import ./quarters { Instant, LocalTime, Offset, per_day, per_hour }
 pub data Change { at: Instant, offset: Offset, is_confirmed: Bool = false }
 
 // What a table is good for: the instants from `from` up to but not including `until`.
-pub data Covers { from: Instant, until: Instant } where from < until
+pub data CoveredTime { from: Instant, until: Instant } where from < until
 
 // An offset is under a day, so with changes this far apart no local time occurs more than twice.
 const min_change_gap = 2 * per_day
@@ -14,7 +14,7 @@ const max_unconfirmed_jump = 3 * per_hour
 
 pub type ClockTable {
   pub readonly first_offset: Offset,
-  pub readonly covers: Covers,
+  pub readonly covers: CoveredTime,
   pub readonly changes: List<Change> = [],
 }
   claim every later in 0..@changes.size {
@@ -32,7 +32,7 @@ pub data ChangeTooSoon {}
 // The change looks like a typo. `before` is the offset that it would replace.
 pub data UnconfirmedChange { before: Offset }
 
-pub fn ClockTable.new(first_offset: Offset, covers: Covers) -> ClockTable {
+pub fn ClockTable.new(first_offset: Offset, covers: CoveredTime) -> ClockTable {
   ClockTable { first_offset, covers }
 }
 

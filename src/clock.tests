@@ -1,4 +1,4 @@
-const covers = Covers { from: 0, until: 3000 }
+const covers = CoveredTime { from: 0, until: 3000 }
 
 // Goes forward an hour at instant 1000, and back at 2000.
 fn summer_time() -> ClockTable {

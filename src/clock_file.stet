@@ -2,7 +2,7 @@
 import json { Json }
 import time
 import ./bad_input { BadInput }
-import ./clock { Change, ChangeTooSoon, ClockTable, Covers, UnconfirmedChange }
+import ./clock { Change, ChangeTooSoon, ClockTable, CoveredTime, UnconfirmedChange }
 import ./quarters { Instant, Offset }
 
 // An offset that's written like -05:00 or +05:45.
@@ -24,8 +24,13 @@ pub UtcOffset is FromText {
   }
 }
 
-data ZoneInput is Json { offset: UtcOffset, covers: CoversInput, changes: List<ChangeInput> = [] }
-data CoversInput is Json { from: Moment, until: Moment }
+data ZoneInput is Json {
+  offset: UtcOffset,
+  covers: CoveredTimeInput,
+  changes: List<ChangeInput> = [],
+}
+
+data CoveredTimeInput is Json { from: Moment, until: Moment }
 data ChangeInput is Json { at: Moment, offset: UtcOffset, confirmed: Bool? }
 
 pub fn read_clocks(source: [u8]) -> Map<Text, ClockTable> {
@@ -64,7 +69,7 @@ fn table_of(name: Str, zone: ZoneInput) -> ClockTable {
     fail BadInput { message: "{name}.covers: until must be later than from" }
   }
 
-  var clock = ClockTable.new(zone.offset.quarters, Covers { from, until })
+  var clock = ClockTable.new(zone.offset.quarters, CoveredTime { from, until })
   for index, change in zone.changes {
     place = "{name}.changes[{index}]"
     at = instant_at(place, change.at)

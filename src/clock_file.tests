@@ -67,7 +67,7 @@ test "a zone that's listed twice, or a misspelled field, is refused" {
 test "a table covers what it says, and keeps a change that's outside that" {
   clock = read_clocks(zone_with(["2026-03-08T07:00:00Z"]))["New York"]
   from = quarters.midnight(time.Date { year: 2027, month: 1, day: 1 }) + 5 * 4
-  expect clock.covers == Covers { from, until: from + 365 * 96 }
+  expect clock.covers == CoveredTime { from, until: from + 365 * 96 }
   expect clock.changes.size == 1
 }
 

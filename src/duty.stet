@@ -45,16 +45,16 @@ pub proof fn starts_on_its_weekday(shift: WeeklyShift, date: time.Date) {
   claim shift.starts_on(date.day_number()) == (date.weekday() == shift.weekday)
 }
 
-spec fn WeeklyShift.covers(self, start_day: Int, local: Int) -> Bool {
+spec fn WeeklyShift.is_under_way(self, start_day: Int, local: Int) -> Bool {
   start = start_day * per_day + @start
   @starts_on(start_day) and start <= local < start + @length
 }
 
 // If this shift is under way at `local`, returns the day on which it started.
 fn WeeklyShift.start_day(self, local: LocalTime) -> Int? {
-  claim if result is some(day) { @covers(day, local) }
+  claim if result is some(day) { @is_under_way(day, local) }
   claim every day: Int {
-    if @covers(day, local) { result == day }
+    if @is_under_way(day, local) { result == day }
   }
 
   start_in_week_zero = (@weekday - weekday_of_day_zero) * per_day + @start
@@ -65,7 +65,7 @@ fn WeeklyShift.start_day(self, local: LocalTime) -> Int? {
 pub fn Duty.is_booked(self, local: LocalTime) -> Bool {
   // A time is booked if it's in a shift that doesn't start on a holiday.
   claim result == any shift in @shifts {
-    any day: Int { shift.covers(day, local) and not @holidays.has(day) }
+    any day: Int { shift.is_under_way(day, local) and not @holidays.has(day) }
   }
 
   @shifts.any(shift => shift.start_day(local) is some(day) and not @holidays.has(day))

@@ -1,6 +1,6 @@
 // Duties, weeks and windows that several modules' tests use.
 import time
-import ./clock { Change, ClockTable, Covers }
+import ./clock { Change, ClockTable, CoveredTime }
 import ./duty { Choice, Duty, WeeklyShift }
 import ./handover { Handover, Ranks }
 import ./period { Period }
@@ -13,7 +13,7 @@ pub fn date(month: Int, day: Int) -> time.Date {
   time.Date.of(2027, month, day) else panic("a date")
 }
 
-pub const all_2027 = Covers {
+pub const all_2027 = CoveredTime {
   from: quarters.midnight(date(1, 1)),
   until: quarters.midnight(date(12, 31)) + 96,
 }
@@ -59,8 +59,8 @@ pub fn in_hours(stretches: [Span]) -> List<(Int, Int)> {
 
 // A week's entry. Each stretch is a start and an end, in hours since the week began.
 pub fn working(assistant: Str, client: Str, stretches: [(Int, Int)]) -> Entry {
-  coverage = List.filled_by(672, slot => stretches.any(((start, end)) => start <= slot / 4 < end))
-  Entry { assistant, client, coverage }
+  worked = List.filled_by(672, slot => stretches.any(((start, end)) => start <= slot / 4 < end))
+  Entry { assistant, client, worked }
 }
 
 pub const ranks = Ranks {

@@ -2,7 +2,7 @@
 part handover_specs
 
 import ./period { Period }
-import ./placement { Coverage }
+import ./placement { WorkedSlots }
 import ./roster { Entry }
 import ./window { Window }
 
@@ -30,7 +30,7 @@ pub fn hand_over(
   period: Period,
   ranks: Ranks,
 ) -> Staffing {
-  require every entry in placed { entry.coverage.size == period.slots() }
+  require every entry in placed { entry.worked.size == period.slots() }
 
   // Everyone works just the quarter hours that are due from them.
   claim if succeeds {
@@ -85,7 +85,7 @@ fn release_all(
   handovers: [Handover],
   period: Period,
 ) -> (List<Move>, List<HandoverTotal>) {
-  require every entry in entries { entry.coverage.size == period.slots() }
+  require every entry in entries { entry.worked.size == period.slots() }
 
   claim starts_with_duties(entries, old entries)
   claim if handovers.is_empty() { entries == old entries and result.0.is_empty() }
@@ -100,7 +100,7 @@ fn release_all(
 
   var moves = List<Move>(), totals = List<HandoverTotal>()
   for done, handover in handovers {
-    invariant every entry in entries { entry.coverage.size == period.slots() }
+    invariant every entry in entries { entry.worked.size == period.slots() }
     invariant is_left(entries, old entries, handovers[..done], period)
     invariant every work: Work {
       work.count_in(entries) + work.count_moving(moves)
@@ -139,7 +139,7 @@ fn Handover.applies_to(self, entry: Entry) -> Bool {
 
 // Takes the handover's hours out of the entries, with a move for each entry that had any.
 fn Handover.release(self, edit entries: List<Entry>, period: Period) -> List<Move> {
-  proved require every entry in entries { entry.coverage.size == period.slots() }
+  proved require every entry in entries { entry.worked.size == period.slots() }
 
   claim entries.size == (old entries).size
   claim every at, entry in old entries { @leaves(entries[at], entry, period) }
@@ -159,10 +159,10 @@ fn Handover.release(self, edit entries: List<Entry>, period: Period) -> List<Mov
     }
 
     if not @applies_to(entry) { continue }
-    slots = in_window.filter(slot => entry.coverage[slot])
+    slots = in_window.filter(slot => entry.worked[slot])
     if slots.is_empty() { continue }
 
-    set_slots(edit entry.coverage, slots, is_worked: false)
+    set_slots(edit entry.worked, slots, is_worked: false)
     moves.push(Move { stand_in: @stand_in, client: entry.client, slots })
   }
 
@@ -209,22 +209,22 @@ fn receive(edit entries: List<Entry>, move: Move, period: Period) {
   at = entries.find_where(entry => entry.assistant == stand_in and entry.client == client)
     else entries.size
   if at == entries.size {
-    coverage = List.filled(period.slots(), false)
-    entries.push(Entry { assistant: stand_in, client, coverage })
+    worked = List.filled(period.slots(), false)
+    entries.push(Entry { assistant: stand_in, client, worked })
   }
 
-  if slots.first_where(slot => entries[at].coverage[slot]) is some(slot) {
+  if slots.first_where(slot => entries[at].worked[slot]) is some(slot) {
     fail Doubled { stand_in, client, slot }
   }
 
-  set_slots(edit entries[at].coverage, slots, is_worked: true)
+  set_slots(edit entries[at].worked, slots, is_worked: true)
 }
 
-fn set_slots(edit coverage: Coverage, slots: [Size], is_worked: Bool) {
-  claim coverage.size == (old coverage).size
+fn set_slots(edit worked: WorkedSlots, slots: [Size], is_worked: Bool) {
+  claim worked.size == (old worked).size
   claim every slot: Size {
-    coverage.get(slot) == if slots.has(slot) { some(is_worked) } else { (old coverage).get(slot) }
+    worked.get(slot) == if slots.has(slot) { some(is_worked) } else { (old worked).get(slot) }
   }
 
-  for slot in slots { coverage[slot] = is_worked }
+  for slot in slots { worked[slot] = is_worked }
 }

@@ -16,7 +16,7 @@ spec fn taker(handovers: [Handover], entry: Entry, period: Period, slot: Int) ->
 pub data Work { client: Text, slot: Size, assistant: Text? }
 
 spec fn Work.is_in(self, entry: Entry) -> Bool {
-  entry.client == @client and entry.coverage.get(@slot) == true
+  entry.client == @client and entry.worked.get(@slot) == true
 }
 
 spec fn Work.is_by(self, name: Text) -> Bool { @assistant is none or @assistant == name }
@@ -61,9 +61,9 @@ spec fn starts_with_duties(entries: [Entry], earlier: [Entry]) -> Bool {
 spec fn Handover.leaves(self, after: Entry, before: Entry, period: Period) -> Bool {
   after.assistant == before.assistant
     and after.client == before.client
-    and after.coverage.size == before.coverage.size
-    and every slot, is_worked in before.coverage {
-      after.coverage[slot] == (is_worked and not @would_take(before, period, slot))
+    and after.worked.size == before.worked.size
+    and every slot, is_worked in before.worked {
+      after.worked[slot] == (is_worked and not @would_take(before, period, slot))
     }
 }
 
@@ -73,8 +73,8 @@ spec fn is_left(entries: [Entry], placed: [Entry], handovers: [Handover], period
     and starts_with_duties(entries, placed)
     and every at, entry in placed {
       every slot: Size {
-        (entries[at].coverage.get(slot) == true)
-          == (entry.coverage.get(slot) == true and taker(handovers, entry, period, slot) is none)
+        (entries[at].worked.get(slot) == true)
+          == (entry.worked.get(slot) == true and taker(handovers, entry, period, slot) is none)
       }
     }
 }

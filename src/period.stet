@@ -1,4 +1,4 @@
-// The Manila weeks that a roster covers. Its quarter hours are slots, which count from 0.
+// The Manila weeks of a roster. Its quarter hours are slots, which count from 0.
 import time
 import ./quarters { Instant, LocalTime, per_day, per_week }
 

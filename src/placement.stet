@@ -5,7 +5,7 @@ import ./period { Period }
 import ./quarters { Instant, LocalTime, per_day }
 
 // Says for each slot of a period whether the assistant is at work.
-pub type Coverage = List<Bool>
+pub type WorkedSlots = List<Bool>
 
 // A decision moved a skipped time onto a slot that the duty already uses, which would lose one of
 // the two quarter hours.
@@ -149,7 +149,7 @@ pub spec fn needs_slot_twice(duty: Duty, period: Period) -> Bool {
   }
 }
 
-pub fn place(duty: Duty, period: Period) -> Coverage {
+pub fn place(duty: Duty, period: Period) -> WorkedSlots {
   // The assistant is at work just when a booked time is due.
   claim if succeeds {
     result.size == period.slots() and every slot in 0..period.slots() {

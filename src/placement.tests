@@ -2,7 +2,7 @@ import ./duty { Choice }
 import ./examples { autumn_week, date, spring_week, sundays }
 
 // Returns a week in which these hours of Manila's Sunday are worked.
-fn sunday_hours(hours: [Int]) -> Coverage {
+fn sunday_hours(hours: [Int]) -> WorkedSlots {
   List.filled_by(672, slot => hours.has(slot / 4 - 6 * 24))
 }
 
@@ -13,9 +13,9 @@ test "a shift moves an hour earlier in Manila when New York goes forward" {
 
 test "a shift across the week's end is shared between the two weeks" {
   // 10:00 to 13:00 is 23:00 to 02:00 in Manila before the change, and 22:00 to 01:00 after it.
-  coverage = place(sundays(10, 3), Period.new(date(3, 8), 2))
+  worked = place(sundays(10, 3), Period.new(date(3, 8), 2))
   worked_hours: List<Int> = [0, 1, 166, 167, 168, 334, 335]
-  expect coverage == List.filled_by(2 * 672, slot => worked_hours.has(slot / 4))
+  expect worked == List.filled_by(2 * 672, slot => worked_hours.has(slot / 4))
 }
 
 test "a skipped hour isn't worked unless it's moved" {

@@ -5,7 +5,7 @@ part plan_file/leave, plan_file/times, plan_file/uncovered
 import json { Json }
 import time
 import ./bad_input { BadInput, refuse }
-import ./clock { ClockTable, Covers }
+import ./clock { ClockTable, CoveredTime }
 import ./clock_file { UtcOffset }
 import ./duty { Choice, Duty, ShiftLength, WeeklyShift }
 import ./handover { Handover, Ranks }

@@ -5,10 +5,10 @@ import ./duty { Anomaly, Choice }
 import ./flags { Flag }
 import ./handover { Handover, HandoverTotal }
 import ./period { Period }
-import ./placement { Coverage }
+import ./placement { WorkedSlots }
 import ./quarters { LocalTime, day_of, hours_text, local_text, per_day }
 import ./review { JudgedClash, Review }
-import ./spans { Span, covers }
+import ./spans { Span, in_spans }
 
 pub fn report(review: Review) -> Text {
   // Every flag is in the report, whatever was decided about it.
@@ -67,17 +67,19 @@ fn span_text(origin: LocalTime, span: Span) -> Text {
   "{local_text(start)} to {end_text}"
 }
 
-// A duty's flagged times on one date, since that's what one decision covers. The spans count from
+// A duty's flagged times on one date, since one decision is for them all. The spans count from
 // that date's midnight.
 pub data Notice { midnight: Int, anomaly: Anomaly, decision: Choice?, spans: List<Span> }
 
 pub spec fn Notice.shows(self, flag: Flag) -> Bool {
-  @anomaly == flag.anomaly and @decision == flag.decision and covers(@spans, flag.local - @midnight)
+  @anomaly == flag.anomaly
+    and @decision == flag.decision
+    and in_spans(@spans, flag.local - @midnight)
 }
 
 pub spec fn Notice.shows_only(self, flags: [Flag]) -> Bool {
   every at: Int {
-    if covers(@spans, at) {
+    if in_spans(@spans, at) {
       any flag in flags { flag.local == @midnight + at and @shows(flag) }
     }
   }
@@ -209,8 +211,8 @@ fn difference_lines(period: Period, duty: Compared) -> List<Text> {
   lines
 }
 
-fn only_in(one: Coverage, other: Coverage) -> List<Span> {
+fn only_in(one: WorkedSlots, other: WorkedSlots) -> List<Span> {
   spans.runs(List.filled_by(one.size, slot => one[slot] and not other[slot]))
 }
 
-fn total_hours(coverage: Coverage) -> Text { hours_text(coverage.count(is_worked => is_worked)) }
+fn total_hours(worked: WorkedSlots) -> Text { hours_text(worked.count(is_worked => is_worked)) }

@@ -12,7 +12,7 @@ import ./leave { work_on_leave, works_on_leave }
 import ./period { Period }
 import ./plan { Plan }
 import ./roster { Entry }
-import ./spans { Span, covers }
+import ./spans { Span, in_spans }
 import ./writers { NewRoster, Written }
 
 // A clash is `created` if only the new roster has it, `existing` if both do, and `cleared` if only
@@ -38,8 +38,8 @@ pub data JudgedClash { first: Size, second: Size, span: Span, verdict: Verdict? 
 pub fn Review.of(plan: Plan, new_roster: NewRoster, old_roster: Written) -> Review {
   require new_roster.written.entries.size >= plan.duties.size
   require old_roster.entries.size == plan.duties.size
-  require every entry in new_roster.written.entries { entry.coverage.size == plan.period.slots() }
-  require every entry in old_roster.entries { entry.coverage.size == plan.period.slots() }
+  require every entry in new_roster.written.entries { entry.worked.size == plan.period.slots() }
+  require every entry in old_roster.entries { entry.worked.size == plan.period.slots() }
 
   spec by_new = new_roster.written.entries
   spec by_old = old_roster.entries
@@ -80,8 +80,8 @@ pub fn Review.of(plan: Plan, new_roster: NewRoster, old_roster: Written) -> Revi
   claim every first: Int, second: Int, slot: Int {
     if has_clash(result.existing, first, second, slot) {
       is_double_booked(by_new, first, second, slot)
-        and by_old[first].coverage[slot]
-        and by_old[second].coverage[slot]
+        and by_old[first].worked[slot]
+        and by_old[second].worked[slot]
     }
   }
 
@@ -113,7 +113,7 @@ pub fn Review.of(plan: Plan, new_roster: NewRoster, old_roster: Written) -> Revi
   // All work on leave is listed, whether it's the assistant's own or received, and no other work.
   claim every at, entry in by_new {
     every slot: Int {
-      covers(result.duties[at].on_leave, slot)
+      in_spans(result.duties[at].on_leave, slot)
         == works_on_leave(entry, plan.leave, plan.period, slot)
     }
   }
@@ -161,8 +161,8 @@ fn compare(by_new: [Entry], by_old: [Entry], slots: Size) -> List<Compared> {
   List.filled_by(by_new.size, at => Compared {
     assistant: by_new[at].assistant,
     client: by_new[at].client,
-    by_new: by_new[at].coverage,
-    by_old: if at < by_old.size { by_old[at].coverage } else { List.filled(slots, false) },
+    by_new: by_new[at].worked,
+    by_old: if at < by_old.size { by_old[at].worked } else { List.filled(slots, false) },
   })
 }
 
@@ -171,7 +171,7 @@ fn parties_of(entries: [Entry], plan: Plan, received: [Move]) -> List<Party> {
 
   moves_to = received.group_by(move => (move.stand_in, move.client))
   List.filled_by(entries.size, at => Party {
-    coverage: entries[at].coverage,
+    worked: entries[at].worked,
     max_overlap: plan.max_overlap(entries[at].client),
     received: slots_of(moves_to.get((entries[at].assistant, entries[at].client)) else []),
   })
@@ -217,7 +217,7 @@ fn judged_clashes(
 
 fn review_duties(take compared: List<Compared>, entries: [Entry], plan: Plan) -> List<DutyReview> {
   proved require compared.size == entries.size, entries.size >= plan.duties.size
-  proved require every entry in entries { entry.coverage.size == plan.period.slots() }
+  proved require every entry in entries { entry.worked.size == plan.period.slots() }
 
   claim result.size == entries.size and every at, duty in result {
     duty.hours == (old compared)[at]

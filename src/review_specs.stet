@@ -4,8 +4,8 @@ part of review
 spec fn is_double_booked(entries: [Entry], first: Int, second: Int, slot: Int) -> Bool {
   0 <= first < second < entries.size
     and entries[first].assistant == entries[second].assistant
-    and entries[first].coverage.get(slot) == true
-    and entries[second].coverage.get(slot) == true
+    and entries[first].worked.get(slot) == true
+    and entries[second].worked.get(slot) == true
 }
 
 // True if the slot is in a clash that's longer than one of its clients allows.
@@ -13,7 +13,7 @@ spec fn is_too_long(entries: [Entry], plan: Plan, first: Int, second: Int, slot:
   if not is_double_booked(entries, first, second, slot) { return false }
   (one, other) = (entries[first], entries[second])
   allowed = min(plan.max_overlap(one.client), plan.max_overlap(other.client))
-  overlap_exceeds(one.coverage, other.coverage, slot, allowed)
+  overlap_exceeds(one.worked, other.worked, slot, allowed)
 }
 
 pub spec fn has_long_clash(entries: [Entry], plan: Plan) -> Bool {
@@ -23,7 +23,7 @@ pub spec fn has_long_clash(entries: [Entry], plan: Plan) -> Bool {
 // True if the slot is in a clash that includes the roster's first or last quarter hour.
 spec fn is_at_edge(entries: [Entry], first: Int, second: Int, slot: Int) -> Bool {
   is_double_booked(entries, first, second, slot)
-    and reaches_edge(entries[first].coverage, entries[second].coverage, slot)
+    and reaches_edge(entries[first].worked, entries[second].worked, slot)
 }
 
 pub spec fn has_edge_clash(entries: [Entry]) -> Bool {
@@ -79,7 +79,7 @@ spec fn verdict_due(
   slot: Int,
 ) -> Verdict {
   is_stand_ins = any at: Size {
-    in_one_stretch(entries[first].coverage, entries[second].coverage, slot, at)
+    in_one_stretch(entries[first].worked, entries[second].worked, slot, at)
       and clashes_as_stand_in(entries, received, first, second, at)
   }
 
@@ -120,7 +120,7 @@ spec fn JudgedClash.is_judged_by_start(self, parties: [Party]) -> Bool {
 
 spec fn are_parties_of(parties: [Party], entries: [Entry], plan: Plan, received: [Move]) -> Bool {
   parties.size == entries.size and every at, party in parties {
-    party.coverage == entries[at].coverage
+    party.worked == entries[at].worked
       and party.max_overlap == plan.max_overlap(entries[at].client)
       and every slot: Size {
         party.received.has(slot) == is_received(entries[at], received, slot)

@@ -1,10 +1,10 @@
 // Writes rosters, in the format that legacy/roster_reader.py describes.
 import ./period { Period }
-import ./placement { Coverage }
+import ./placement { WorkedSlots }
 import ./quarters { per_week }
 
 // When one assistant works for one client.
-pub data Entry { assistant: Text, client: Text, coverage: Coverage }
+pub data Entry { assistant: Text, client: Text, worked: WorkedSlots }
 
 pub data Roster { period: Period, entries: List<Entry> }
 
@@ -93,7 +93,7 @@ fn choose_schedule(weeks: [Bitmap]) -> Schedule {
 pub fn Roster.text(self) -> Text {
   var text = "ROSTER\t{@period.monday(0)}\t{@period.weeks}\n"
   for entry in @entries {
-    schedule = choose_schedule(entry.coverage.chunks(per_week).map(bitmap_of))
+    schedule = choose_schedule(entry.worked.chunks(per_week).map(bitmap_of))
     text.add("DUTY\t{entry.assistant}\t{entry.client}\nBASE\t{schedule.base}\n")
     for replacement in schedule.replacements {
       text.add("{@period.monday(replacement.week)}\t{replacement.bitmap}\n")

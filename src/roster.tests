@@ -18,10 +18,10 @@ test "a tie for the base goes to the earliest week" {
 
 test "a roster's text has its base weeks and dated replacements" {
   // The first week has only its last quarter hour, and the other two have only their first.
-  coverage = List.filled_by(3 * 672, slot => slot is 671 | 672 | 1344)
+  worked = List.filled_by(3 * 672, slot => slot is 671 | 672 | 1344)
   roster = Roster {
     period: Period.new(date(3, 1), 3),
-    entries: [Entry { assistant: "Maria", client: "Acme", coverage }],
+    entries: [Entry { assistant: "Maria", client: "Acme", worked }],
   }
 
   zeros = "0".repeat(167)

@@ -5,13 +5,13 @@ pub data Span { start: Size, end: Size }
 
 pub spec fn Span.has(self, slot: Int) -> Bool { @start <= slot < @end }
 
-pub spec fn covers(spans: [Span], slot: Int) -> Bool {
+pub spec fn in_spans(spans: [Span], slot: Int) -> Bool {
   any span in spans { span.has(slot) }
 }
 
 // Returns each longest stretch of slots that are set, in order.
 pub fn runs(is_set: [Bool]) -> List<Span> {
-  claim every slot in 0..is_set.size { covers(result, slot) == is_set[slot] }
+  claim every slot in 0..is_set.size { in_spans(result, slot) == is_set[slot] }
   claim every span in result { span.start < span.end <= is_set.size }
 
   var spans = List<Span>(), start = 0

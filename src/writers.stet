@@ -4,7 +4,7 @@ import ./duty { Duty }
 import ./handover { Doubled, HandoverTotal, Move, Staffing, hand_over }
 import ./old_system { FixedDuty, FixedHours, OldSystem, ReadDuty }
 import ./period { Period }
-import ./placement { Collision, Coverage, needs_slot_twice, place }
+import ./placement { Collision, WorkedSlots, needs_slot_twice, place }
 import ./plan { Plan }
 import ./quarters { minutes_each, per_day }
 import ./roster { Entry, Roster }
@@ -67,7 +67,7 @@ pub spec fn holds_placed_hours(entries: [Entry], plan: Plan) -> Bool {
   entries.size == plan.duties.size and every at, duty in plan.duties {
     entries[at].assistant == duty.assistant
       and entries[at].client == duty.client
-      and entries[at].coverage == place(duty, plan.period)
+      and entries[at].worked == place(duty, plan.period)
   }
 }
 
@@ -81,7 +81,7 @@ fn placed_entries(plan: Plan) -> List<Entry> {
 
   var entries = List<Entry>()
   for duty in plan.duties {
-    coverage = place(duty, plan.period) catch Collision { slot } {
+    worked = place(duty, plan.period) catch Collision { slot } {
       time_taken = quarters.local_text(plan.period.manila_start() + slot)
       fail BadDecision {
         message: "a decision moves a skipped time to {time_taken} in Manila, "
@@ -89,7 +89,7 @@ fn placed_entries(plan: Plan) -> List<Entry> {
       }
     }
 
-    entries.push(Entry { assistant: duty.assistant, client: duty.client, coverage })
+    entries.push(Entry { assistant: duty.assistant, client: duty.client, worked })
   }
 
   entries
@@ -134,7 +134,7 @@ fn read_back(take text: Text, period: Period) -> Written {
       given == result.text and result.entries.size == seen.size and every at, duty in seen {
         result.entries[at].assistant == duty.assistant
           and result.entries[at].client == duty.client
-          and shows_shifts(result.entries[at].coverage, duty, period)
+          and shows_shifts(result.entries[at].worked, duty, period)
       }
     }
   }
@@ -143,7 +143,7 @@ fn read_back(take text: Text, period: Period) -> Written {
   entries = duties.map(duty => Entry {
     assistant: duty.assistant,
     client: duty.client,
-    coverage: coverage_of(duty, period),
+    worked: worked_slots(duty, period),
   })
 
   Written { text, entries }
@@ -151,23 +151,23 @@ fn read_back(take text: Text, period: Period) -> Written {
 
 const micros_each = 15 * 60 * 1_000_000
 
-spec fn shows_shifts(coverage: Coverage, duty: ReadDuty, period: Period) -> Bool {
-  coverage.size == period.slots() and every slot in 0..period.slots() {
-    coverage[slot] == any shift in duty.shifts {
+spec fn shows_shifts(worked: WorkedSlots, duty: ReadDuty, period: Period) -> Bool {
+  worked.size == period.slots() and every slot in 0..period.slots() {
+    worked[slot] == any shift in duty.shifts {
       shift.start.micros() <= (period.start() + slot) * micros_each < shift.end.micros()
     }
   }
 }
 
-fn coverage_of(duty: ReadDuty, period: Period) -> Coverage {
+fn worked_slots(duty: ReadDuty, period: Period) -> WorkedSlots {
   claim if succeeds { shows_shifts(result, duty, period) }
 
-  var coverage = List.filled(period.slots(), false)
+  var worked = List.filled(period.slots(), false)
   for shift in duty.shifts {
-    for slot in slot_at(shift.start, period)..slot_at(shift.end, period) { coverage[slot] = true }
+    for slot in slot_at(shift.start, period)..slot_at(shift.end, period) { worked[slot] = true }
   }
 
-  coverage
+  worked
 }
 
 // The period's end counts as a slot here, since a shift may end there.

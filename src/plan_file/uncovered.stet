@@ -2,7 +2,7 @@
 part of plan_file
 
 // Some booked clients' tables don't cover the period. `zones` has what each of them does cover.
-data Uncovered { period: Period, zones: Map<Text, Covers> }
+data Uncovered { period: Period, zones: Map<Text, CoveredTime> }
 
 fn Uncovered.message(self) -> Text {
   needed = range_text(@period.start(), @period.end())
@@ -21,11 +21,11 @@ fn short_zones(
   input: PlanInput,
   clocks: Map<Text, ClockTable>,
   period: Period,
-) -> Map<Text, Covers> {
+) -> Map<Text, CoveredTime> {
   claim are_short_zones(result, input, clocks, period)
 
   booked = Set.of(input.bookings.map(booking => booking.client))
-  var zones = Map<Text, Covers>()
+  var zones = Map<Text, CoveredTime>()
   for client in input.clients {
     if not booked.has(client.name) { continue }
     covers = clocks[client.zone].covers
@@ -38,7 +38,7 @@ fn short_zones(
 // True if `zones` has each booked client's zone whose table misses some of the period, with what
 // that table covers, and no other zone.
 spec fn are_short_zones(
-  zones: Map<Text, Covers>,
+  zones: Map<Text, CoveredTime>,
   input: PlanInput,
   clocks: Map<Text, ClockTable>,
   period: Period,
