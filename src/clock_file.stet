@@ -77,7 +77,8 @@ fn table_of(name: Str, zone: ZoneInput) -> ClockTable {
     clock.add(Change { at, offset: change.offset.quarters, is_confirmed }) catch e {
       reason = match e {
         ChangeTooSoon(_) => "must be at least two days after the change before it"
-        UnconfirmedChange { before } => doubt(UtcOffset { quarters: before }, change.offset)
+        UnconfirmedChange { before } =>
+          unconfirmed_change_message(UtcOffset { quarters: before }, change.offset)
       }
 
       fail BadInput { message: "{place}: {reason}" }
@@ -87,7 +88,7 @@ fn table_of(name: Str, zone: ZoneInput) -> ClockTable {
   clock
 }
 
-fn doubt(before: UtcOffset, after: UtcOffset) -> Text {
+fn unconfirmed_change_message(before: UtcOffset, after: UtcOffset) -> Text {
   size = if before == after { "no change" } else { "more than three hours" }
   "the offset goes from {before} to {after}, which is {size}. "
     + `Correct it, or add "confirmed": true if it's right`

@@ -101,7 +101,7 @@ fn release_all(
   var moves = List<Move>(), totals = List<HandoverTotal>()
   for done, handover in handovers {
     invariant every entry in entries { entry.worked.size == period.slots() }
-    invariant is_left(entries, old entries, handovers[..done], period)
+    invariant are_remainders(entries, old entries, handovers[..done], period)
     invariant every work: Work {
       work.count_in(entries) + work.count_moving(moves)
         == work.count_due(old entries, handovers[..done], period)
@@ -142,7 +142,7 @@ fn Handover.release(self, edit entries: List<Entry>, period: Period) -> List<Mov
   proved require every entry in entries { entry.worked.size == period.slots() }
 
   claim entries.size == (old entries).size
-  claim every at, entry in old entries { @leaves(entries[at], entry, period) }
+  claim every at, entry in old entries { @is_remainder(entries[at], entry, period) }
   claim every work: Work {
     work.count_moving(result) == work.count_taken(old entries, self, period)
   }
@@ -151,7 +151,7 @@ fn Handover.release(self, edit entries: List<Entry>, period: Period) -> List<Mov
   var moves = List<Move>()
   for at, edit entry in entries {
     invariant every other, was in old entries {
-      if other < at { @leaves(entries[other], was, period) } else { entries[other] == was }
+      if other < at { @is_remainder(entries[other], was, period) } else { entries[other] == was }
     }
 
     invariant every work: Work {

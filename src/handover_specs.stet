@@ -58,7 +58,8 @@ spec fn starts_with_duties(entries: [Entry], earlier: [Entry]) -> Bool {
   }
 }
 
-spec fn Handover.leaves(self, after: Entry, before: Entry, period: Period) -> Bool {
+// True if `after` is `before`, less the hours that this handover takes.
+spec fn Handover.is_remainder(self, after: Entry, before: Entry, period: Period) -> Bool {
   after.assistant == before.assistant
     and after.client == before.client
     and after.worked.size == before.worked.size
@@ -68,7 +69,12 @@ spec fn Handover.leaves(self, after: Entry, before: Entry, period: Period) -> Bo
 }
 
 // True if `entries` are the placed ones, less the hours that the handovers take.
-spec fn is_left(entries: [Entry], placed: [Entry], handovers: [Handover], period: Period) -> Bool {
+spec fn are_remainders(
+  entries: [Entry],
+  placed: [Entry],
+  handovers: [Handover],
+  period: Period,
+) -> Bool {
   entries.size == placed.size
     and starts_with_duties(entries, placed)
     and every at, entry in placed {
@@ -90,8 +96,8 @@ proof fn one_more_handover(
   period: Period,
 ) {
   require 0 <= done < handovers.size
-  require is_left(before, placed, handovers[..done], period)
-  require is_left(after, placed, handovers[..done + 1], period)
+  require are_remainders(before, placed, handovers[..done], period)
+  require are_remainders(after, placed, handovers[..done + 1], period)
 
   claim work.count_due(placed, handovers[..done + 1], period)
       - work.count_due(placed, handovers[..done], period)

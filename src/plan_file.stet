@@ -62,8 +62,8 @@ fn plan_of(input: PlanInput, clocks: Map<Text, ClockTable>) -> Plan {
   }
 
   // No handover or leave is lost, changed or reordered.
-  claim if succeeds { are_handovers(result.handovers, input.handovers) }
-  claim if succeeds { is_leave(result.leave, input.leave) }
+  claim if succeeds { are_handovers_as_written(result.handovers, input.handovers) }
+  claim if succeeds { is_leave_as_written(result.leave, input.leave) }
 
   // Each client allows just the overlap that's written, or none.
   claim if succeeds {

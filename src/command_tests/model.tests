@@ -53,7 +53,7 @@ pub fn Zone.offset_at(self, instant: Int) -> Int {
 }
 
 // Returns the position of the first change that needs to be confirmed, and isn't.
-pub fn Zone.first_doubt(self) -> Int? {
+pub fn Zone.first_unconfirmed(self) -> Int? {
   @changes.find_where(((at, offset)) => {
     minutes = 15 * (offset - @offset_at(at - 1))
     (minutes == 0 or minutes > 180 or minutes < -180) and @confirmed.get(at) != "true"
@@ -311,7 +311,7 @@ pub fn predict(agency: Agency) -> Outcome {
   booked = agency.pairs.map(pair => work_out(agency, pair))
   all = after_handovers(agency, booked)
   if not agency.uncovered_clients().is_empty()
-      or agency.pairs.any(pair => pair.client.zone.first_doubt() is not none)
+      or agency.pairs.any(pair => pair.client.zone.first_unconfirmed() is not none)
       or (booked + all).any(worked => Set.of(worked.by_new).size < worked.by_new.size) {
     return Outcome { exit_code: 2, report: "", roster: none }
   }

@@ -47,7 +47,7 @@ fn draw_zone(edit rng: Rng, agency: Agency) -> Zone {
   for instant in instants {
     offset = draw_offset(edit rng, offset)
     zone.changes.push((instant, offset))
-    if zone.first_doubt() is not none { zone.confirmed[instant] = "true" }
+    if zone.first_unconfirmed() is not none { zone.confirmed[instant] = "true" }
   }
 
   zone
@@ -121,7 +121,7 @@ pub fn draw_agency_with_any_covers(seed: u64) -> Agency {
 }
 
 // Draws an agency whose clocks move by about nothing or three hours, with or without `confirmed`.
-pub fn draw_agency_with_doubtful_changes(seed: u64) -> Agency {
+pub fn draw_agency_with_unlikely_changes(seed: u64) -> Agency {
   var agency = draw_agency(seed), rng = random.new(~seed)
   for client in clients_of(agency) {
     var zone = Zone { ..client.zone, changes: [], confirmed: Map() }

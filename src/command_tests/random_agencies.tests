@@ -5,7 +5,7 @@ import ../main { rosters_in, with_example }
 import ./model { Agency, Outcome, predict }
 import ./odd_agencies {
   client_names, clients_of, clocks_file, draw_agency, draw_agency_with_any_covers,
-  draw_agency_with_doubtful_changes, draw_agency_with_max_overlaps, draw_agency_with_short_clashes,
+  draw_agency_with_unlikely_changes, draw_agency_with_max_overlaps, draw_agency_with_short_clashes,
   draw_agency_with_stand_ins, plan_file,
 }
 
@@ -37,11 +37,11 @@ test "whatever the tables cover, a roster is refused just when the model's is" (
   })
 }
 
-test "whatever is confirmed, the outcome is the model's, and the first doubt is named" (seed: u64)
+test "whatever is confirmed, the outcome is the model's, and the first typo is named" (seed: u64)
     with scenarios {
-  agency = draw_agency_with_doubtful_changes(seed)
+  agency = draw_agency_with_unlikely_changes(seed)
   places = clients_of(agency).filter_map(client => {
-    client.zone.first_doubt().map(index => "{client.name}.changes[{index}]")
+    client.zone.first_unconfirmed().map(index => "{client.name}.changes[{index}]")
   })
 
   with_example(() => {

@@ -9,20 +9,24 @@ data Client {
   max_overlap: MaxOverlap?,
 }
 
-// A length of time, which has the form and the range of a time of day.
-data Length { reading: time.TimeOfDay }
+// A max_overlap is written like a time of day. It has its own type so that a wrong one is refused
+// as a length, and not as a time.
+data MaxOverlapInput { reading: time.TimeOfDay }
 
-Length is Shown {
+MaxOverlapInput is Shown {
   fn text(self) -> Text { "{@reading}" }
 }
 
-Length is FromText {
+MaxOverlapInput is FromText {
   misfit = "must be a length from 00:00 to 23:45, such as 01:00"
 
-  fn read(text: Str) -> Length? { Length { reading: try time.TimeOfDay.parse(text) } }
+  fn read(text: Str) -> MaxOverlapInput? {
+    MaxOverlapInput { reading: try time.TimeOfDay.parse(text) }
+  }
 }
 
-type MaxOverlap = Length where quarters.of_day(it.reading) is not none, "must be on a quarter hour"
+type MaxOverlap = MaxOverlapInput
+  where quarters.of_day(it.reading) is not none, "must be on a quarter hour"
 
 fn read_max_overlaps(clients: [Client]) -> Map<Text, Size> {
   claim every client in clients { client.max_overlap is none or result.has(client.name) }

@@ -12,7 +12,7 @@ data HandoverInput {
 }
 
 fn read_handovers(input: PlanInput, duties: Duties) -> List<Handover> {
-  claim if succeeds { are_handovers(result, input.handovers) }
+  claim if succeeds { are_handovers_as_written(result, input.handovers) }
 
   // Under another spelling, a stand-in's clashes would be missed.
   claim if succeeds {
@@ -54,7 +54,7 @@ fn read_handovers(input: PlanInput, duties: Duties) -> List<Handover> {
   handovers
 }
 
-spec fn are_handovers(handovers: [Handover], inputs: [HandoverInput]) -> Bool {
+spec fn are_handovers_as_written(handovers: [Handover], inputs: [HandoverInput]) -> Bool {
   handovers.size == inputs.size and every at, given in inputs {
     handovers[at].assistant == given.assistant
       and handovers[at].stand_in == given.stand_in

@@ -10,7 +10,7 @@ data LeaveInput {
 }
 
 fn read_leave(input: PlanInput) -> List<Leave> {
-  claim if succeeds { is_leave(result, input.leave) }
+  claim if succeeds { is_leave_as_written(result, input.leave) }
 
   // Under another spelling, the assistant's work would be missed.
   claim if succeeds {
@@ -34,7 +34,7 @@ fn read_leave(input: PlanInput) -> List<Leave> {
   leave
 }
 
-spec fn is_leave(leave: [Leave], inputs: [LeaveInput]) -> Bool {
+spec fn is_leave_as_written(leave: [Leave], inputs: [LeaveInput]) -> Bool {
   leave.size == inputs.size and every at, given in inputs {
     leave[at].assistant == given.assistant
       and is_window(leave[at].window, given.first, given.last, given.from, given.to)
