@@ -1,5 +1,6 @@
 // A client's wall clock, as its table of clock changes describes it.
 import ./quarters { Instant, LocalTime, Offset, per_day, per_hour }
+import ./units
 
 // A change is confirmed if the table's author says that it's no typo, however unlikely it looks.
 pub data Change { at: Instant, offset: Offset, is_confirmed: Bool = false }
@@ -24,7 +25,7 @@ pub type ClockTable {
   // Unless it's confirmed, a change moves the clock, and by three hours at most.
   claim every index, change in @changes {
     before = if index == 0 { @first_offset } else { @changes[index - 1].offset }
-    change.is_confirmed or 1 <= (change.offset - before).abs() <= 12
+    change.is_confirmed or 1 <= (change.offset - before).abs() <= 3 * units.quarters_per_hour
   }
 
 pub data ChangeTooSoon {}
@@ -39,7 +40,8 @@ pub fn ClockTable.new(first_offset: Offset, covers: CoveredTime) -> ClockTable {
 pub fn ClockTable.add(edit self, change: Change) {
   spec is_too_soon = (old @changes).last() is some(last) and change.at < last.at + min_change_gap
   spec step = change.offset - ((old @changes).last()?.offset else old @first_offset)
-  claim fails == (is_too_soon or not (change.is_confirmed or 1 <= step.abs() <= 12))
+  claim fails
+    == (is_too_soon or not (change.is_confirmed or 1 <= step.abs() <= 3 * units.quarters_per_hour))
   claim if succeeds {
     @changes == old @changes + [change]
       and @first_offset == old @first_offset

@@ -4,6 +4,7 @@ import time
 import ./bad_input { BadInput }
 import ./clock { Change, ChangeTooSoon, ClockTable, CoveredTime, UnconfirmedChange }
 import ./quarters { Instant, Offset }
+import ./units
 
 // An offset that's written like -05:00 or +05:45.
 pub data UtcOffset { quarters: Offset }
@@ -51,7 +52,7 @@ fn table_of(name: Str, zone: ZoneInput) -> ClockTable {
     result.first_offset == zone.offset.quarters
       and result.changes.size == zone.changes.size
       and every at, given in zone.changes {
-        result.changes[at].at * 900_000_000 == given.at.micros()
+        result.changes[at].at * units.micros_per_quarter == given.at.micros()
           and result.changes[at].offset == given.offset.quarters
           and result.changes[at].is_confirmed == (given.confirmed == true)
       }
@@ -59,8 +60,8 @@ fn table_of(name: Str, zone: ZoneInput) -> ClockTable {
 
   // It covers just what the zone says that it does.
   claim if succeeds {
-    result.covers.from * 900_000_000 == zone.covers.from.micros()
-      and result.covers.until * 900_000_000 == zone.covers.until.micros()
+    result.covers.from * units.micros_per_quarter == zone.covers.from.micros()
+      and result.covers.until * units.micros_per_quarter == zone.covers.until.micros()
   }
 
   from = instant_at("{name}.covers.from", zone.covers.from)

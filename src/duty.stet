@@ -2,6 +2,7 @@
 import time
 import ./clock { ClockTable }
 import ./quarters { LocalTime, Offset, QuarterOfDay, per_day, per_week }
+import ./units
 
 pub type Weekday = Int where 1 <= it <= 7  // Monday is 1.
 pub type ShiftLength = Int where 1 <= it <= per_day
@@ -46,7 +47,7 @@ pub proof fn starts_on_its_weekday(shift: WeeklyShift, date: time.Date) {
 }
 
 spec fn WeeklyShift.is_under_way(self, start_day: Int, local: Int) -> Bool {
-  start = start_day * per_day + @start
+  start = start_day * units.quarters_per_day + @start
   @starts_on(start_day) and start <= local < start + @length
 }
 
@@ -72,7 +73,9 @@ pub fn Duty.is_booked(self, local: LocalTime) -> Bool {
 }
 
 // What was chosen for the date that `local` is in, whether or not it fits that time.
-pub spec fn Duty.choice_on(self, local: Int) -> Choice? { @decisions.get(local.floor_div(96)) }
+pub spec fn Duty.choice_on(self, local: Int) -> Choice? {
+  @decisions.get(local.floor_div(units.quarters_per_day))
+}
 
 pub fn Duty.decision(self, local: LocalTime, anomaly: Anomaly) -> Choice? {
   // A time is settled by its own date's choice, and only if that's of the right kind.

@@ -1,6 +1,7 @@
 // The Manila weeks of a roster. Its quarter hours are slots, which count from 0.
 import time
 import ./quarters { Instant, LocalTime, per_day, per_week }
+import ./units
 
 // Python's dates run from year 1 to 9999, and the old writer looks into the weeks on either side.
 const earliest_day = time.Date { year: 2, month: 1, day: 1 }.day_number()
@@ -19,8 +20,8 @@ pub table BadPeriod | message: Str {
 pub fn Period.new(first_monday: time.Date, weeks: Int) -> Period {
   // The roster starts at that Monday's midnight in Manila, eight hours before UTC's.
   claim if succeeds {
-    result.start() == first_monday.day_number() * 96 - 32
-      and result.end() == result.start() + weeks * 672
+    result.start() == first_monday.day_number() * units.quarters_per_day - units.manila_offset
+      and result.end() == result.start() + weeks * units.quarters_per_week
       and result.monday(0) == first_monday
   }
 
@@ -44,7 +45,8 @@ pub fn Period.new(first_monday: time.Date, weeks: Int) -> Period {
 pub fn Period.monday(self, week: Int) -> time.Date {
   require 0 <= week < @weeks
 
-  claim result.day_number() * 96 - 32 == @start() + week * 672
+  claim result.day_number() * units.quarters_per_day - units.manila_offset
+    == @start() + week * units.quarters_per_week
 
   time.Date.from_day_number(@first_day + 7 * week)
 }

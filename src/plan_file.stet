@@ -14,6 +14,7 @@ import ./names { Name, check_distinct, is_same_name }
 import ./period { Period }
 import ./plan { Plan, covers_all }
 import ./quarters { Instant, QuarterOfDay, per_day }
+import ./units
 import ./window { Window }
 
 data PlanInput is Json {
@@ -68,7 +69,7 @@ fn plan_of(input: PlanInput, clocks: Map<Text, ClockTable>) -> Plan {
   // Each client allows just the overlap that's written, or none.
   claim if succeeds {
     every client in input.clients {
-      result.max_overlap(client.name) * 900_000
+      result.max_overlap(client.name) * units.ms_per_quarter
         == (client.max_overlap?.reading.ms_since_midnight() else 0)
     }
   }

@@ -3,17 +3,19 @@ import time
 import ./duty { ShiftLength }
 import ./period { Period }
 import ./quarters { QuarterOfDay, per_day }
+import ./units
 
 // The same hours on each date from `first` to `last`. They may run past midnight.
 pub data Window { first: time.Date, last: time.Date, start: QuarterOfDay, length: ShiftLength }
 
-// Manila's clock is 32 quarter hours ahead of UTC.
 pub spec fn Window.has(self, period: Period, slot: Int) -> Bool {
-  any day in @first.day_number()..=@last.day_number() { @has_on(day, period.start() + slot + 32) }
+  any day in @first.day_number()..=@last.day_number() {
+    @has_on(day, period.start() + slot + units.manila_offset)
+  }
 }
 
 spec fn Window.has_on(self, day: Int, local: Int) -> Bool {
-  day * 96 + @start <= local < day * 96 + @start + @length
+  day * units.quarters_per_day + @start <= local < day * units.quarters_per_day + @start + @length
 }
 
 // Returns the period's slots that are in the window, in order.
@@ -31,8 +33,9 @@ pub fn Window.slots(self, period: Period) -> List<Size> {
   for slot in max(opens, 0)..min(closes, period.slots()) {
     invariant every done: Size { slots.has(done) == (done < slot and @has(period, done)) }
 
-    spec day = @first.day_number() + (slot - opens) / 96
-    prove @has_on(day, period.start() + slot + 32) == ((slot - opens) % 96 < @length)
+    spec day = @first.day_number() + (slot - opens) / units.quarters_per_day
+    prove @has_on(day, period.start() + slot + units.manila_offset)
+      == ((slot - opens) % units.quarters_per_day < @length)
     if (slot - opens) % per_day < @length { slots.push(slot) }
   }
 

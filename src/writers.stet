@@ -8,6 +8,7 @@ import ./placement { Collision, WorkedSlots, needs_slot_twice, place }
 import ./plan { Plan }
 import ./quarters { minutes_each, per_day }
 import ./roster { Entry, Roster }
+import ./units
 
 // A roster file's text, and what the old reader sees in it. Only `read_back` makes one.
 pub type Written { pub readonly text: Text, pub readonly entries: List<Entry> }
@@ -149,12 +150,12 @@ fn read_back(take text: Text, period: Period) -> Written {
   Written { text, entries }
 }
 
-const micros_each = 15 * 60 * 1_000_000
-
 spec fn shows_shifts(worked: WorkedSlots, duty: ReadDuty, period: Period) -> Bool {
   worked.size == period.slots() and every slot in 0..period.slots() {
     worked[slot] == any shift in duty.shifts {
-      shift.start.micros() <= (period.start() + slot) * micros_each < shift.end.micros()
+      shift.start.micros()
+        <= (period.start() + slot) * units.micros_per_quarter
+        < shift.end.micros()
     }
   }
 }
@@ -173,7 +174,8 @@ fn worked_slots(duty: ReadDuty, period: Period) -> WorkedSlots {
 // The period's end counts as a slot here, since a shift may end there.
 fn slot_at(moment: Moment, period: Period) -> Size {
   claim if succeeds {
-    result <= period.slots() and (period.start() + result) * micros_each == moment.micros()
+    result <= period.slots()
+      and (period.start() + result) * units.micros_per_quarter == moment.micros()
   }
 
   if quarters.instant_of(moment) is some(instant) and period.start() <= instant <= period.end() {

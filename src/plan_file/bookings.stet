@@ -108,6 +108,7 @@ fn Booking.shifts(self) -> List<WeeklyShift> {
 // True if the booking has this shift. A shift lasts a day at most, so its two ends fix its length.
 spec fn Booking.has(self, shift: WeeklyShift) -> Bool {
   (any day in @days { Int(day) + 1 == shift.weekday })
-    and @from.ms_since_midnight() == shift.start * 900_000
-    and @to.ms_since_midnight() == (shift.start + shift.length) % 96 * 900_000
+    and @from.ms_since_midnight() == shift.start * units.ms_per_quarter
+    and @to.ms_since_midnight()
+      == (shift.start + shift.length) % units.quarters_per_day * units.ms_per_quarter
 }

@@ -32,7 +32,8 @@ fn read_max_overlaps(clients: [Client]) -> Map<Text, Size> {
   claim every client in clients { client.max_overlap is none or result.has(client.name) }
   claim every name, length in result {
     any client in clients {
-      client.name == name and client.max_overlap?.reading.ms_since_midnight() == length * 900_000
+      client.name == name
+        and client.max_overlap?.reading.ms_since_midnight() == length * units.ms_per_quarter
     }
   }
 

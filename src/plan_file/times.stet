@@ -38,9 +38,10 @@ spec fn is_window(
   to: ClockTime?,
 ) -> Bool {
   window.first == first and window.last == last and match (from, to) {
-    (some(opens), some(closes)) => opens.ms_since_midnight() == window.start * 900_000
-      and closes.ms_since_midnight() == (window.start + window.length) % 96 * 900_000
-    (none, none) => window.start == 0 and window.length == 96
+    (some(opens), some(closes)) => opens.ms_since_midnight() == window.start * units.ms_per_quarter
+      and closes.ms_since_midnight()
+        == (window.start + window.length) % units.quarters_per_day * units.ms_per_quarter
+    (none, none) => window.start == 0 and window.length == units.quarters_per_day
     else => false
   }
 }
