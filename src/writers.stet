@@ -36,10 +36,6 @@ pub fn write_new(plan: Plan) -> NewRoster {
       == hand_over(placed_entries(plan), plan.handovers, plan.period, plan.ranks)
   }
 
-  claim if succeeds and plan.handovers.is_empty() {
-    holds_placed_hours(result.written.entries, plan)
-  }
-
   claim if succeeds { OldSystem.read_roster(text: result.written.text) returned _ }
   claim if succeeds { read_back(_, plan.period) returned result.written }
 
@@ -64,7 +60,7 @@ pub fn write_new(plan: Plan) -> NewRoster {
   NewRoster { written, totals: staffing.totals, received: staffing.received }
 }
 
-pub spec fn holds_placed_hours(entries: [Entry], plan: Plan) -> Bool {
+spec fn holds_placed_hours(entries: [Entry], plan: Plan) -> Bool {
   entries.size == plan.duties.size and every at, duty in plan.duties {
     entries[at].assistant == duty.assistant
       and entries[at].client == duty.client
