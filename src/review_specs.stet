@@ -154,6 +154,7 @@ proof fn judged_rightly(
   }
 
   claim every clash in judged { clash.is_judged_rightly(entries, plan, received) } by {
+    // A span has the verdict that's due at its start, and all its slots are in that one stretch.
     verdicts_are_due(parties, entries, plan, received)
     prove every slot: Int {
       if clash.span.has(slot) { has_clash(judged, clash.first, clash.second, slot) }
